@@ -1,0 +1,38 @@
+// What the catalog and the shot list share: CSV rows, and the names that appear in them.
+import csv
+
+// A mistake in one of the input files.
+pub data Mistake { message: Text }
+
+// File systems allow no longer name.
+const max_name_bytes = 255
+
+fn is_one_name(text: Str) -> Bool {
+  1 <= text.size <= max_name_bytes
+    and text != "."
+    and text != ".."
+    and text.char_list().all(c => c != '/' and not c.is_unsafe_to_print())
+}
+
+// The name of a shot or a tape. Names that start with a dot are left for the worker's own folders.
+pub type Name = Text
+  where is_one_name(it) and not it.starts_with("."), "must be a name with no slash or leading dot"
+
+// Where a file goes inside its shot's folder, such as bg/forest.tga.
+pub type FilePath = Text
+  where it.split('/').all(is_one_name), "must be a relative path such as bg/forest.tga"
+
+// Passes each row to `accept`, and adds the line's number to any mistake that it finds.
+pub fn each_row<Row: csv.Csv + Owned>(text: Str, accept: fn(Row) fails Mistake) fails Mistake {
+  var reader = csv.named_reader(text, ',') catch e { fail Mistake { message: "{e}" } }
+  for column in csv.column_names<Row>() {
+    if not reader.names.has(column) {
+      fail Mistake { message: "line 1: there's no column called {column}" }
+    }
+  }
+
+  while reader.next() catch e { fail Mistake { message: "{e}" } } {
+    row = reader.decode<Row>() catch e { fail Mistake { message: "{e}" } }
+    accept(row) catch e { fail Mistake { message: "line {reader.line}: {e.message}" } }
+  }
+}
