@@ -41,3 +41,5 @@ fn look_up(catalog: Catalog, name: Str, paths: Set<Text>) -> Shot {
 
   shot
 }
+
+pub fn Job.shot_ids(self) -> List<ShotId> { List.filled_by(@shots.size, n => ShotId.at(@shots, n)) }

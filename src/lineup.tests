@@ -1,0 +1,36 @@
+import ./sketch { job_of }
+
+fn turns(job: Job, take lineup: Lineup) -> Text {
+  var names = List<Text>()
+  while lineup.first() is some(shot) {
+    names.push(job.shots[shot].name)
+    lineup.remove(shot)
+  }
+
+  names.join(" ")
+}
+
+test "shots that need the same tapes come together, in tape order" {
+  job = job_of("A: a1 a2; B: b1 b2", "w: b2; x: a2; y: b1; z: a1")
+  expect turns(job, Lineup(job, job.shot_ids())) == "z x y w"
+}
+
+test "shots that need only active tapes come first" {
+  job = job_of("A: a; B: b; C: c", "x: a; y: b c; z: c")
+  var lineup = Lineup(job, job.shot_ids())
+  lineup.set_active(TapeId(1), true)
+  lineup.set_active(TapeId(2), true)
+  expect turns(job, lineup) == "y z x"
+
+  lineup.set_active(TapeId(1), false)
+  expect turns(job, lineup) == "z x y"
+}
+
+test "one tape that has everything is preferred to two, until it has to be avoided" {
+  job = job_of("A: a; B: b; All: a b", "x: a b")
+  var lineup = Lineup(job, job.shot_ids())
+  expect [0, 1, 2].map(n => lineup.demand(TapeId(n))) == [0, 0, 1]
+
+  lineup.avoid(job, TapeId(2))
+  expect [0, 1, 2].map(n => lineup.demand(TapeId(n))) == [1, 1, 0]
+}
