@@ -1,0 +1,240 @@
+// All the state of a recall, and every decision about it. The worker's tasks ask it what to do next
+// and tell it what happened. It never waits, and touches no tape or disk itself.
+//
+// A task that's told to wait has changed nothing by asking, so it needn't wake the others.
+import ./catalog { FileId, Location, TapeId }
+import ./copies { Fault, Faults, Loss }
+import ./dispatcher { Dispatcher, DriveId, Request, Swap }
+import ./job { Job, ShotId }
+import ./ledger { Ledger }
+import ./lineup { Lineup }
+
+// Work for a drive. A file that no begun shot needs has no space, so it's read without being kept,
+// just to learn whether it's lost.
+pub type Order = swap(Swap) | read(Read) | stop
+pub data Read { file: FileId, location: Location, is_kept: Bool }
+
+// Work on the staging disk. `caught_up` says that it has just run out, so drives may now swap.
+pub type Chore = hand_off(ShotId) | remove(FileId) | caught_up | stop
+
+// Why a shot can't be delivered.
+pub type Blocker = too_large(bytes: i128) | uncataloged(path: Text) | lost(Loss)
+
+type FileState = on_tape | requested | staged | lost(Box<Loss>)
+
+type Progress {
+  state: FileState = :on_tape,
+  faults: Faults = Map(),
+  has_been_read: Bool = false,
+  awaited_by: List<ShotId> = [],  // the begun shots that are waiting for it
+}
+
+pub type Scheduler {
+  job: Frozen<Job>,
+  ledger: Ledger,
+  lineup: Lineup,
+  dispatcher: Dispatcher,
+  files: Map<FileId, Progress>,
+  open_requests: Size = 0,  // how many files are :requested
+  unloadable: Map<TapeId, Fault> = Map(),
+  awaiting: Map<ShotId, Size> = Map(),  // how many files each begun shot is waiting for
+  settled: Deque<ShotId> = Deque(),     // begun shots whose files are all staged or lost
+  handing_off: ShotId? = none,
+  spare: List<FileId> = [],   // staged files that no begun shot needs
+  is_disk_busy: Bool = true,  // whether a chore may be under way or due
+  pub readonly delivered: Set<ShotId> = Set(),
+  pub readonly tape_loads: Size = 0,
+}
+
+pub fn Scheduler.new(
+  take job: Frozen<Job>,
+  shots: [ShotId],
+  space: Size,
+  drives: Size,
+) -> Scheduler {
+  var files = Map<FileId, Progress>()
+  for shot in shots {
+    for file in job.shots[shot].files { files[file] = Progress {} }
+  }
+
+  ledger = Ledger(space, SideTable.filled_by(job.catalog.files, file => file.size))
+  Scheduler { ledger, lineup: Lineup(job, shots), dispatcher: Dispatcher(drives), files, job }
+}
+
+// Returns none if the drive has to wait for something to change.
+pub fn Scheduler.next_order(edit self, drive: DriveId) -> Order? {
+  if @is_finished() { return :stop }
+
+  // Chores free space for more shots, which may want this very tape. So until they're done, a drive
+  // only reads onward.
+  if @dispatcher.next_read(drive, may_rewind: not @is_disk_busy)
+      is some(Request { file, location }) {
+    return :read(Read { file, location, is_kept: @ledger.is_needed(file) })
+  }
+
+  if @is_disk_busy { return none }
+  swap = try @dispatcher.next_swap(drive, tape => @lineup.demand(tape))
+  if swap.unload is some(tape) { @lineup.set_active(tape, false) }
+  @tape_loads += 1
+  :swap(swap)
+}
+
+pub fn Scheduler.unloaded(edit self, drive: DriveId) { @dispatcher.unloaded(drive) }
+
+// A tape that won't load isn't tried again. Each of its copies fails when its turn comes.
+pub fn Scheduler.load_failed(edit self, drive: DriveId, tape: TapeId, fault: Fault) {
+  @unloadable[tape] = fault
+  @lineup.set_active(tape, false)
+  @lineup.avoid(@job, tape)
+  for file in @dispatcher.abandon_tape(drive) { @try_next_copy(file) }
+}
+
+pub fn Scheduler.read_succeeded(edit self, read: Read) {
+  @files[read.file].has_been_read = true
+  if read.is_kept {
+    @close_request(read.file, :staged)
+  } else if @ledger.is_needed(read.file) {
+    @try_next_copy(read.file)  // A shot that needs it was begun during the read.
+  } else {
+    @close_request(read.file, :on_tape)
+  }
+}
+
+pub fn Scheduler.read_failed(edit self, read: Read, fault: Fault) {
+  @files[read.file].faults[read.location] = fault
+  @try_next_copy(read.file)
+}
+
+// Returns none if there's nothing to do until something changes. The caller has to finish each
+// chore before it asks again, since that's what frees the chore's space for other shots.
+pub fn Scheduler.next_chore(edit self) -> Chore? {
+  if @handing_off.take() is some(shot) {
+    _ = @delivered.add(shot)
+    @end(shot)
+  }
+
+  while @is_disk_busy {
+    if @spare.pop() is some(file) { return @evict(file) }
+    if @lineup.first() is some(shot) and @try_turn(shot) { continue }
+    match @settled.pop_front() {
+      some(shot) if @is_whole(shot) => {
+        @handing_off = shot
+        return :hand_off(shot)
+      }
+      some(shot) => @end(shot)
+      none => {
+        @is_disk_busy = false
+        return :caught_up
+      }
+    }
+  }
+
+  if @is_finished() { :stop } else { none }
+}
+
+// All that's known to block this shot so far.
+pub fn Scheduler.blockers(self, shot: ShotId) -> List<Blocker> {
+  var blockers = @job.shots[shot].uncataloged.map(path => Blocker.uncataloged(path))
+  var bytes = i128(0)
+  for file in @job.shots[shot].files {
+    bytes += @job.catalog.files[file].size
+    if @files[file].state is :lost(loss) { blockers.push(:lost(loss)) }
+  }
+
+  if bytes > @ledger.capacity { blockers.push(:too_large(bytes)) }
+  blockers
+}
+
+// The copies that have failed, even if a duplicate saved the file.
+pub fn Scheduler.failed_copies(self) -> List<Location> {
+  var locations = List<Location>()
+  for _, progress in @files { locations += progress.faults.keys() }
+  locations
+}
+
+fn Scheduler.is_finished(self) -> Bool {
+  not @is_disk_busy
+    and @open_requests == 0
+    and @lineup.first() is none
+    and not @ledger.has_begun_shots()
+}
+
+fn Scheduler.is_whole(self, shot: ShotId) -> Bool {
+  @job.shots[shot].files.all(file => @files[file].state is :staged)
+}
+
+// Gives a waiting shot its turn, or returns false if it has to wait for space. A shot that's known
+// to be blocked takes no space. Its files are only read to find out what else it lacks.
+fn Scheduler.try_turn(edit self, shot: ShotId) -> Bool {
+  files = @job.shots[shot].files
+  if not @blockers(shot).is_empty() {
+    for file in files {
+      if not @files[file].has_been_read { @request(file) }
+    }
+  } else if @ledger.try_begin(shot, files) {
+    missing = files.filter(file => @files[file].state is not :staged)
+    for file in missing { @files[file].awaited_by.push(shot) }
+
+    if missing.is_empty() { @settled.push_back(shot) } else { @awaiting[shot] = missing.size }
+    for file in missing { @request(file) }
+  } else {
+    return false
+  }
+
+  @lineup.remove(shot)
+  true
+}
+
+fn Scheduler.request(edit self, file: FileId) {
+  if @files[file].state is not :on_tape { return }
+  @files[file].state = :requested
+  @open_requests += 1
+  @try_next_copy(file)
+}
+
+fn Scheduler.try_next_copy(edit self, file: FileId) {
+  loop {
+    match copies.choose(@job.catalog.files[file], @files[file].faults, at => @cost_of(at.tape)) {
+      :lost(loss) => return @close_request(file, :lost(Box.of(loss)))
+      :try_copy(location) if @unloadable.get(location.tape) is some(fault) =>
+        @files[file].faults[location] = fault
+      :try_copy(location) => {
+        @dispatcher.add(Request { file, location })
+        return @lineup.set_active(location.tape, true)
+      }
+    }
+  }
+}
+
+// Any tape that needs no further swap is cheaper than any that does.
+fn Scheduler.cost_of(self, tape: TapeId) -> Int {
+  @lineup.rank(tape) + if @dispatcher.is_active(tape) { 0 } else { @job.catalog.tapes.size }
+}
+
+fn Scheduler.close_request(edit self, file: FileId, take state: FileState) {
+  @files[file].state = state
+  @open_requests -= 1
+  for shot in replace(edit @files[file].awaited_by, []) {
+    @awaiting[shot] -= 1
+    if @awaiting[shot] == 0 {
+      _ = @awaiting.swap_remove(shot)
+      @settled.push_back(shot)
+      @is_disk_busy = true
+    }
+  }
+}
+
+// Ends a shot that's delivered or given up.
+fn Scheduler.end(edit self, shot: ShotId) {
+  @ledger.end(shot)
+  for file in @job.shots[shot].files {
+    if @ledger.is_needed(file) { continue }
+    if @files[file].state is :staged { @spare.push(file) } else { @ledger.release(file) }
+  }
+}
+
+fn Scheduler.evict(edit self, file: FileId) -> Chore {
+  @ledger.release(file)
+  @files[file].state = :on_tape
+  :remove(file)
+}

@@ -1,0 +1,200 @@
+// A referee plays the drives and the disk for the scheduler, in any order, and checks each thing
+// that it's told to do against the rules in NOTES.md. It keeps its own record of the world.
+import random
+import ./sketch { job_of }
+
+type Referee {
+  scheduler: Scheduler,
+  job: Job,
+  space: Size,
+  bad_copies: Set<Location> = Set(),
+  bad_tapes: Set<TapeId> = Set(),
+  loaded: List<TapeId?>,
+  orders: List<Order?>,
+  chore: Chore? = none,
+  on_disk: Set<FileId> = Set(),  // including those that are being written
+  whole: Set<FileId> = Set(),
+  tried: Set<Location> = Set(),
+  handed_off: Set<ShotId> = Set(),
+  loads: List<Text> = [],
+  reads: List<Text> = [],
+}
+
+fn Referee.new(take job: Job, space: Size, drives: Size) -> Referee {
+  scheduler = Scheduler(Frozen.of(job), job.shot_ids(), space, drives)
+  Referee {
+    scheduler,
+    job,
+    space,
+    loaded: List.filled(drives, none),
+    orders: List.filled(drives, none),
+  }
+}
+
+// Each step begins or ends one order or chore, and returns false if there's nothing to do.
+fn Referee.step_drive(edit self, drive: Size) -> Bool {
+  match copy @orders[drive] {
+    none => @begin_order(drive, @scheduler.next_order(DriveId(drive)) else return false)
+    some(:stop) => return false
+    some(:swap(_)) if @loaded[drive] is not none => {
+      @loaded[drive] = none
+      @scheduler.unloaded(DriveId(drive))
+    }
+    some(:swap(swap)) => @end_swap(drive, swap.load)
+    some(:read(read)) => @end_read(drive, read)
+  }
+
+  true
+}
+
+fn Referee.begin_order(edit self, drive: Size, order: Order) {
+  @orders[drive] = order
+  :read(read) = order else return
+  expect @loaded[drive] == read.location.tape
+  expect @job.catalog.files[read.file].copies.has(read.location)
+  if read.is_kept { expect @on_disk.add(read.file) }
+  expect @on_disk.keys().sum(file => @job.catalog.files[file].size) <= @space
+}
+
+fn Referee.end_swap(edit self, drive: Size, tape: TapeId) {
+  @orders[drive] = none
+  expect not @loaded.has(tape)
+  @loads.push(@job.catalog.tapes[tape])
+  if @bad_tapes.has(tape) {
+    @scheduler.load_failed(DriveId(drive), tape, :unloadable("snapped"))
+  } else {
+    @loaded[drive] = tape
+  }
+}
+
+fn Referee.end_read(edit self, drive: Size, read: Read) {
+  @orders[drive] = none
+  @reads.push(@job.catalog.files[read.file].path)
+  is_first_try = @tried.add(read.location)
+  if @bad_copies.has(read.location) {
+    expect is_first_try
+    _ = @on_disk.swap_remove(read.file)
+    @scheduler.read_failed(read, :wrong_checksum)
+  } else {
+    if read.is_kept { _ = @whole.add(read.file) }
+    @scheduler.read_succeeded(read)
+  }
+}
+
+fn Referee.step_disk(edit self) -> Bool {
+  match @chore {
+    none => {
+      @chore = @scheduler.next_chore()
+      return @chore is not none
+    }
+    some(:stop) => return false
+    some(:caught_up) => {}
+    some(:hand_off(shot)) => {
+      expect @job.shots[shot].files.all(file => @whole.has(file))
+      expect @handed_off.add(shot)
+    }
+    some(:remove(file)) => {
+      for shot in @scheduler.awaiting.keys() + @scheduler.settled.map(shot => shot) {
+        expect not @job.shots[shot].files.has(file)
+      }
+
+      expect @whole.swap_remove(file) and @on_disk.swap_remove(file)
+    }
+  }
+
+  @chore = none
+  true
+}
+
+// Plays until nobody can move. `pick` chooses who gets the first chance at each step.
+fn Referee.play(edit self, pick: fn(Size) -> Size) {
+  players = @orders.size + 1
+  var has_moved = true
+  while has_moved {
+    first = pick(players)
+    for turn in 0..players {
+      player = (first + turn) % players
+      has_moved = if player == 0 { @step_disk() } else { @step_drive(player - 1) }
+      if has_moved { break }
+    }
+  }
+
+  expect @chore is some(:stop) and @orders.all(order => order is some(:stop))
+  expect @on_disk.is_empty() and @scheduler.delivered == @handed_off
+  for shot in @job.shot_ids() { @check_outcome(shot) }
+}
+
+// What becomes of a shot depends only on the archive and the space, and not on the order of events.
+fn Referee.check_outcome(self, shot: ShotId) {
+  files = @job.shots[shot].files.map(file => @job.catalog.files[file])
+  lost = files.filter(file => file.copies.all(at => @bad_copies.has(at) or @bad_tapes.has(at.tape)))
+  var expected = @job.shots[shot].uncataloged + lost.map(file => file.path)
+  if files.sum(file => file.size) > @space { expected.push("too large") }
+
+  expect @handed_off.has(shot) == expected.is_empty()
+  expect expected == @scheduler.blockers(shot).map(blocker => match blocker {
+    :uncataloged(path) => "{path}"
+    :lost(loss) => "{loss.file.path}"
+    :too_large(_) => "too large"
+  })
+
+  for file in lost {
+    expect file.copies.all(
+      at => @tried.has(at) or (@bad_tapes.has(at.tape) and @loads.has(@job.catalog.tapes[at.tape]))
+    )
+  }
+}
+
+fn played(tapes: Str, shots: Str, space: Size, drives: Size) -> Referee {
+  var referee = Referee(job_of(tapes, shots), space, drives)
+  referee.play(_ => 0)
+  referee
+}
+
+fn random_sketch(edit rng: random.Rng, lists: Size, longest: Size) -> Text {
+  names = ["a", "b", "c", "d", "ee", "ff", "gg", "hhh", "iii", "jjjjj"]
+  var sketch = ""
+  for list in 0..lists {
+    sketch += "; n{list}:"
+    for _ in 0..=rng.below(longest) { sketch += " {names[rng.below(names.size)]}" }
+  }
+
+  sketch
+}
+
+test "the rules hold for any archive, damage and order of events" (seed: u32) {
+  var rng = random.new(seed)
+  for _ in 0..10 {
+    job = job_of(random_sketch(edit rng, 6, 9), random_sketch(edit rng, rng.below(12), 4))
+    var referee = Referee(job, space: rng.below(16), drives: 1 + rng.below(3))
+    for file in job.catalog.files {
+      for location in file.copies {
+        if rng.below(4) == 0 { _ = referee.bad_copies.add(location) }
+        if rng.below(40) == 0 { _ = referee.bad_tapes.add(location.tape) }
+      }
+    }
+
+    referee.play(players => rng.below(players))
+  }
+}
+
+test "with room for everything, each tape is loaded once and read in one pass" {
+  referee = played("A: a1 a2 a3; B: b1 b2", "x: b2 a3; y: a2 b1; z: b2 a1", space: 99, drives: 1)
+  expect referee.loads == ["A", "B"]
+  expect referee.reads.join(" ") == "a1 a2 a3 b1 b2"
+}
+
+test "with room for one shot, those on the loaded tape still come first" {
+  referee = played("A: a1 a2; B: b1 b2", "w: a2; x: b2; y: a1; z: b1", space: 2, drives: 1)
+  expect referee.loads == ["A", "B"]
+  expect referee.reads.join(" ") == "a1 a2 b1 b2"
+}
+
+test "a duplicate tape stays on the shelf if nothing fails" {
+  expect played("A: a1 a2; Spare: a1 a2", "x: a1; y: a2", space: 99, drives: 2).loads == ["A"]
+}
+
+test "a tape of shared artwork stays loaded while the others come and go" {
+  tapes = "Art: s1 s2 s3; A: a; B: b; C: c"
+  expect played(tapes, "x: s1 a; y: s2 b; z: s3 c", space: 3, drives: 2).loads.size == 4
+}
