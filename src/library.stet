@@ -1,0 +1,113 @@
+// The simulated tape library. A tape is an image file, and each motion takes time, as on LTO
+// drives.
+import io
+import semaphore
+import sha256 { Sha256 }
+import tasks
+import ./catalog { File }
+import ./copies { Fault }
+
+const arm_trip = 10s  // to carry one tape between the shelf and a drive
+const threading = 15s
+const wound_bytes_per_us = 10_000  // 10 GB/s
+const read_bytes_per_us = 300      // 300 MB/s
+const block_bytes = 1 << 20
+
+// The one loading arm, which the drives queue for.
+pub shared port Arm = semaphore.Semaphore
+
+pub fn new_arm() -> semaphore.Semaphore { semaphore.Semaphore.new(1) }
+
+// The task was canceled. That says nothing about the tape, so it's never a Fault.
+pub data Interrupted {}
+
+pub data Library {
+  shelf: Path,  // the folder of tape images
+  speedup: Speedup,
+}
+
+// How many times faster than real hardware the library runs.
+pub type Speedup = Int where it >= 1
+
+pub type Drive {
+  library: Library,
+  image: io.File? = none,
+  position: Size = 0,
+  owed: Duration = 0s,  // simulated time that was too short to sleep for
+}
+
+pub fn Drive.new(take library: Library) -> Drive { Drive { library } }
+
+pub fn Drive.load(edit self, label: Str) fails Fault | Interrupted | io.Error {
+  require @image is none
+
+  @use_arm()
+  @spend(threading)
+  @image = io.open("{@library.shelf}/{label}") catch e {
+    @use_arm()  // The tape goes back.
+    fail Fault.unloadable(blame_tape(e))
+  }
+}
+
+pub fn Drive.unload(edit self) fails Interrupted {
+  require @image is not none
+
+  @wind_to(0)
+  @use_arm()
+  @image = none
+}
+
+// Reads the copy of `file` at this offset, and passes it to `keep` a block at a time. The blocks
+// can't be trusted until it returns.
+pub fn Drive.read(edit self, file: File, offset: Size, keep: fn([u8]) fails io.Error)
+    fails Fault | Interrupted | io.Error {
+  length = @tape().size() catch e { fail Fault.read_error(blame_tape(e)) }
+  if offset > length - file.size { fail Fault.cut_short }
+
+  @wind_to(offset)
+  var checksum = Sha256.new()
+  for done in 0..file.size by block_bytes {
+    block = @read_block(min(block_bytes, file.size - done))
+    checksum.add(block)
+    keep(block)
+  }
+
+  if checksum.digest() != file.sha256 { fail Fault.wrong_checksum }
+}
+
+fn Drive.tape(self) -> read io.File { @image else panic("a drive is loaded before it reads") }
+
+fn Drive.read_block(edit self, size: Size) -> List<u8> {
+  found = @tape().read_exact(@position, size) catch e { fail Fault.read_error(blame_tape(e)) }
+  @position += size
+  @spend(size / read_bytes_per_us * 1us)
+  found else fail Fault.cut_short
+}
+
+fn Drive.wind_to(edit self, offset: Size) {
+  @spend((offset - @position).abs() / wound_bytes_per_us * 1us)
+  @position = offset
+}
+
+fn Drive.use_arm(edit self) fails Interrupted {
+  semaphore.with_permit(Arm, () => @spend(arm_trip)) catch tasks.CancelReason(_) {
+    fail Interrupted {}
+  }
+}
+
+// Lets this much simulated time pass, while the other tasks run.
+fn Drive.spend(edit self, time: Duration) fails Interrupted {
+  @owed += time
+  if @owed / @library.speedup >= 1ms { _ = tasks.sleep(replace(edit @owed, 0s) / @library.speedup) }
+
+  if not tasks.yield_now() { fail Interrupted {} }
+}
+
+// Says what's wrong with a tape, or fails if the trouble is the worker's own.
+fn blame_tape(e: io.Error) -> Text fails Interrupted | io.Error {
+  match e.reason {
+    :canceled => fail Interrupted {}
+    :too_many => fail e
+    else => "{e.reason}"
+  }
+}

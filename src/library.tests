@@ -1,0 +1,54 @@
+import sim
+import system { FakeDisk }
+
+fn shelf() -> FakeDisk {
+  var disk = FakeDisk.new()
+  for label in ["A", "B", "C"] { disk.write_file("tapes/{label}", "..sky...") }
+  disk
+}
+
+with Arm = new_arm(), Fs, Disk, FileInfo, FileControl = shelf()
+
+fn new_drive() -> Drive { Drive(Library { shelf: "tapes", speedup: 1 }) }
+
+fn read_from(label: Str, offset: Size, contents: [u8] = "sky") -> List<u8> {
+  file = File { path: "sky", size: contents.size, sha256: sha256.sha256(contents), copies: [] }
+  var drive = new_drive(), bytes = List<u8>()
+  drive.load(label)
+  drive.read(file, offset, block => bytes.extend(block))
+  bytes
+}
+
+test "a copy is read and checked" {
+  expect read_from("A", 2) == "sky".bytes
+  expect read_from("A", 8, "").is_empty()
+  expect read_from("A", 5) fails Fault.wrong_checksum
+  expect read_from("A", each(6, 1 << 56)) fails Fault.cut_short
+  expect read_from("Z", 2) fails Fault.unloadable("no such file or folder")
+}
+
+test "a file of several blocks is read whole" {
+  contents = List.filled_by(2 * block_bytes + 1, n => u8(n % 251))
+  Fs.write_file("tapes/Long", concat(["x", contents]))
+  expect read_from("Long", 1, contents) == contents
+}
+
+test "running out of file handles isn't the tape's fault" {
+  expect blame_tape(io.error("tapes/A", :too_many)) fails io.Error { .. }
+}
+
+test "drives take turns with the arm, and thread their tapes at the same time" {
+  sim.set_max_delay(0ms)
+  start = Clock.monotonic()
+  ready_after = tasks.map(["A", "B", "C"], label => {
+    var drive = new_drive()
+    drive.load(label)
+    Clock.monotonic() - start
+  })
+
+  expect ready_after.sorted() == [25s, 35s, 45s]
+}
+
+test "a cancel is never taken for a bad tape" {
+  tasks.limit_waits(each(5s, 20s, 30s), () => { expect read_from("Z", 2) fails Interrupted {} })
+}
