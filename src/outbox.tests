@@ -1,0 +1,42 @@
+import system { FakeDisk }
+import ./job { Job }
+import ./sketch { job_of }
+
+with Fs, Disk, FileInfo, FileControl = FakeDisk.new()
+
+fn one_shot() -> Job { job_of("A: bg/sky cel", "c1: bg/sky cel") }
+
+fn deliver_with(cel: Str) {
+  Job { catalog, shots } = one_shot()
+  staging = Staging.open("disk")
+  staging.store(shots[0].files[0], target => target.add("bg/sky"))
+  staging.store(shots[0].files[1], target => target.add(cel))
+  Outbox.open("out").deliver(shots[0], catalog, staging)
+}
+
+fn found() -> Found {
+  Job { catalog, shots } = one_shot()
+  Outbox.open("out").look_for(shots[0], catalog)
+}
+
+test "a shot is delivered as a folder, with nothing from a killed run in it" {
+  Fs.write_file("out/.recall-partial/stale", "x")
+  expect found() == :nothing
+  deliver_with("cel")
+  expect io.list_names("out") == ["c1"] and io.list_names("out/c1") == ["bg", "cel"]
+  expect io.read_text("out/c1/bg/sky") == "bg/sky"
+  expect found() == :the_shot
+}
+
+test "a file that was damaged on the staging disk isn't delivered" {
+  expect deliver_with(each("ce", "ceI")) fails io.Error { reason: :changed, .. }
+  expect found() == :nothing
+}
+
+test "anything else under the shot's name is noticed, and never replaced" {
+  path = each("out/c1", "out/c1/bg", "out/c1/bg/sky", "out/c1/bg/sky/deeper")
+  Fs.write_file(path, "edited")
+  expect found() == :something_else
+  expect deliver_with("cel") fails io.Error { reason: :exists, .. }
+  expect io.read_text(system.any_path(path)) == "edited"
+}
