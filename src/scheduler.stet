@@ -17,8 +17,14 @@ pub data Read { file: FileId, location: Location, is_kept: Bool }
 // Work on the staging disk. `caught_up` says that it has just run out, so drives may now swap.
 pub type Chore = hand_off(ShotId) | remove(FileId) | caught_up | stop
 
+// What has become of a shot so far.
+pub type Outcome = delivered | blocked(List<Blocker>) | unfinished
+
 // Why a shot can't be delivered.
 pub type Blocker = too_large(bytes: i128) | uncataloged(path: Text) | lost(Loss)
+
+// A failed copy counts even if a duplicate saved the file.
+pub data Totals { tape_loads: Size, failed_copies: Size }
 
 type FileState = on_tape | requested | staged | lost(Box<Loss>)
 
@@ -42,8 +48,8 @@ pub type Scheduler {
   handing_off: ShotId? = none,
   spare: List<FileId> = [],   // staged files that no begun shot needs
   is_disk_busy: Bool = true,  // whether a chore may be under way or due
-  pub readonly delivered: Set<ShotId> = Set(),
-  pub readonly tape_loads: Size = 0,
+  delivered: Set<ShotId> = Set(),
+  tape_loads: Size = 0,
 }
 
 pub fn Scheduler.new(
@@ -132,8 +138,19 @@ pub fn Scheduler.next_chore(edit self) -> Chore? {
   if @is_finished() { :stop } else { none }
 }
 
+pub fn Scheduler.outcome(self, shot: ShotId) -> Outcome {
+  if @delivered.has(shot) { return :delivered }
+  blockers = @blockers(shot)
+  if blockers.is_empty() { :unfinished } else { :blocked(blockers) }
+}
+
+pub fn Scheduler.totals(self) -> Totals {
+  failed_copies = @files.map((_, progress) => progress.faults.size).sum()
+  Totals { tape_loads: @tape_loads, failed_copies }
+}
+
 // All that's known to block this shot so far.
-pub fn Scheduler.blockers(self, shot: ShotId) -> List<Blocker> {
+fn Scheduler.blockers(self, shot: ShotId) -> List<Blocker> {
   var blockers = @job.shots[shot].uncataloged.map(path => Blocker.uncataloged(path))
   var bytes = i128(0)
   for file in @job.shots[shot].files {
@@ -143,13 +160,6 @@ pub fn Scheduler.blockers(self, shot: ShotId) -> List<Blocker> {
 
   if bytes > @ledger.capacity { blockers.push(:too_large(bytes)) }
   blockers
-}
-
-// The copies that have failed, even if a duplicate saved the file.
-pub fn Scheduler.failed_copies(self) -> List<Location> {
-  var locations = List<Location>()
-  for _, progress in @files { locations += progress.faults.keys() }
-  locations
 }
 
 fn Scheduler.is_finished(self) -> Bool {
@@ -166,7 +176,7 @@ fn Scheduler.is_whole(self, shot: ShotId) -> Bool {
 // Gives a waiting shot its turn, or returns false if it has to wait for space. A shot that's known
 // to be blocked takes no space. Its files are only read to find out what else it lacks.
 fn Scheduler.try_turn(edit self, shot: ShotId) -> Bool {
-  files = @job.shots[shot].files
+  files = copy @job.shots[shot].files
   if not @blockers(shot).is_empty() {
     for file in files {
       if not @files[file].has_been_read { @request(file) }

@@ -1,0 +1,3 @@
+Mio looks out to sea.
+Mio turns around.
+A gull takes off.

@@ -1,0 +1,2 @@
+Ren ##### his lunch.
+The cat gets the lunch.

@@ -1,0 +1,2 @@
+The harbor at dusk, in gouache.
+Ren drops

@@ -1,0 +1,106 @@
+// Runs a recall. Each drive has a task, and one more looks after the staging disk. They share only
+// the scheduler and the arm.
+import system
+import tasks
+import ./copies { Fault }
+import ./dispatcher { DriveId, Swap }
+import ./job { Job }
+import ./library { Arm, Drive, Interrupted, Library }
+import ./outbox { Outbox }
+import ./scheduler { Read, Scheduler }
+import ./staging { Staging }
+
+pub shared port Schedule = Scheduler {
+  next_order,
+  unloaded,
+  load_failed,
+  read_succeeded,
+  read_failed,
+  next_chore,
+  outcome,
+  totals,
+}
+
+// Woken whenever a task has changed the schedule.
+const changed = tasks.Notify.new()
+
+pub data Worker { job: Frozen<Job>, library: Library, staging: Staging, outbox: Outbox }
+
+// Works until every shot is delivered or blocked. The first failure stops all the tasks.
+pub fn Worker.run(self, drives: Size) {
+  with Arm = library.new_arm() {
+    _ = tasks.all(() => @do_chores(), () => tasks.each_index(drives, n => @operate(DriveId(n))))
+  }
+}
+
+fn Worker.do_chores(self) {
+  loop {
+    :ok(chore) = changed.wait_for_item(() => Schedule.next_chore()) else fail Interrupted {}
+    changed.wake_all()
+    match chore {
+      :hand_off(shot) => {
+        @outbox.deliver(@job.shots[shot], @job.catalog, @staging)
+        Log.line("handed off {@job.shots[shot].name}")
+      }
+      :remove(file) => @staging.remove(file)
+      :caught_up => {}
+      :stop => return
+    }
+  }
+}
+
+fn Worker.operate(self, id: DriveId) {
+  var drive = Drive(@library)
+  loop {
+    :ok(order) = changed.wait_for_item(() => Schedule.next_order(id)) else fail Interrupted {}
+    changed.wake_all()
+    match order {
+      :swap(swap) => @swap_tape(edit drive, id, swap)
+      :read(read) => @read_copy(edit drive, id, read)
+      :stop => return
+    }
+
+    changed.wake_all()
+  }
+}
+
+fn Worker.swap_tape(self, edit drive: Drive, id: DriveId, swap: Swap) {
+  // A tape is given up only if this drive has just failed to load it.
+  claim before Schedule.load_failed(_, _, _) { Drive.load failed Fault }
+
+  if swap.unload is not none {
+    drive.unload()
+    Schedule.unloaded(id)
+    changed.wake_all()
+  }
+
+  label = @job.catalog.tapes[swap.load]
+  drive.load(label) catch Fault(fault) {
+    Log.line("drive {Int(id) + 1}: {label}: {system.unquoted_line("{fault}")}")
+    return Schedule.load_failed(id, swap.load, fault)
+  }
+
+  Log.line("drive {Int(id) + 1}: loaded {label}")
+}
+
+fn Worker.read_copy(self, edit drive: Drive, id: DriveId, read: Read) {
+  // A copy fails only if the drive found a fault in it, and never for a full disk or a Ctrl-C.
+  claim before Schedule.read_failed(_, _) { Drive.read failed Fault }
+  claim before Schedule.read_succeeded(_) { Drive.read returned _ }
+
+  file = @job.catalog.files[read.file]
+  offset = read.location.offset
+  {
+    if read.is_kept {
+      @staging.store(read.file, target => drive.read(file, offset, block => target.add(block)))
+    } else {
+      drive.read(file, offset, _ => {})
+    }
+  } catch Fault(fault) {
+    label = @job.catalog.tapes[read.location.tape]
+    Log.line("drive {Int(id) + 1}: {file.path} on {label}: {system.unquoted_line("{fault}")}")
+    return Schedule.read_failed(read, fault)
+  }
+
+  Schedule.read_succeeded(read)
+}
