@@ -4,15 +4,16 @@
 import cli
 import io
 import settings
+import sockets
 import system
+import tasks
 import ./catalog
 import ./job { Job }
-import ./library { Interrupted, Library, Speedup }
+import ./library { Library, Speedup }
 import ./outbox { Outbox }
 import ./report
-import ./scheduler { Scheduler }
 import ./staging { Staging }
-import ./worker { Schedule, Worker }
+import ./worker { Worker }
 import ./rows
 
 // Restores animated shots from archive tapes.
@@ -59,8 +60,17 @@ table Ending    | code: u8 {
 
 data CannotStart { message: Text }
 
+// How long a run has to clean up and report after a signal.
+const grace = 30s
+
 fn main() -> u8 {
   options = cli.read<Options>("recall") catch e { return cli.report(e) }
+  (exit_code, received) = sockets.until_signal([:int, :term, :hup], grace, () => recall(options))
+  if received is some(signal) { Signals.exit_with_signal(signal) }
+  exit_code
+}
+
+fn recall(options: Options) -> u8 {
   worker = prepare(options) catch e {
     return match e {
       CannotStart(reason) => complain(:not_started, reason.message)
@@ -68,7 +78,21 @@ fn main() -> u8 {
     }
   }
 
-  recall(worker, options)
+  summary = worker.run(options.space.bytes, options.drives)
+  tasks.uncanceled(grace, () => io.write_stdout(report.render(worker.job, summary))) catch e {
+    return complain(:stopped_early, "the report is incomplete: {e.unquoted()}")
+  }
+
+  if summary.trouble is some(message) {
+    tasks.uncanceled(grace, () => worker.clean_up()) catch e {
+      io.print_error("recall: left for the next run to clean up: {e.unquoted()}")
+    }
+
+    return complain(:stopped_early, message)
+  }
+
+  if summary.outcomes.all(outcome => outcome.is_delivered()) { return Ending.all_delivered.code }
+  Ending.some_blocked.code
 }
 
 fn read_job(options: Options) -> Job {
@@ -89,39 +113,19 @@ fn prepare(options: Options) -> Worker {
   shelf: Path = "{options.archive.path()}/tapes"
   _ = io.Folder.open_to_read(shelf)
 
+  (staging, outbox) = (
+    Staging.open(options.staging.path()),
+    Outbox.open(options.out.path()),
+  ) catch io.Error { reason: :busy, path, .. } {
+    fail CannotStart { message: "another run is using {path}" }
+  }
+
   Worker {
+    found: SideTable.filled_by(chosen.shots, shot => outbox.look_for(shot, chosen.catalog)),
     job: Frozen.of(chosen),
     library: Library { shelf, speedup: options.speedup },
-    staging: Staging.open(options.staging.path()),
-    outbox: Outbox.open(options.out.path()),
-  }
-}
-
-fn recall(worker: Worker, options: Options) -> u8 {
-  shots = worker.job.shot_ids()
-  drives = min(options.drives, worker.job.catalog.tapes.size)  // Any others would stay empty.
-  with Schedule = Scheduler(worker.job, shots, options.space.bytes, drives) {
-    var trouble: Text? = none
-    worker.run(drives) catch e {
-      trouble = match e {
-        io.Error(error) => error.unquoted()
-        Interrupted(_) => "interrupted"
-      }
-    }
-
-    outcomes = shots.map(shot => Schedule.outcome(shot))
-    io.write_stdout(report.render(worker.job, outcomes, Schedule.totals())) catch e {
-      return complain(:stopped_early, "the report is incomplete: {e.unquoted()}")
-    }
-
-    if trouble is some(message) { return complain(:stopped_early, message) }
-    ending: Ending = if outcomes.all(outcome => outcome is :delivered) {
-      :all_delivered
-    } else {
-      :some_blocked
-    }
-
-    ending.code
+    staging,
+    outbox,
   }
 }
 

@@ -109,3 +109,78 @@ test "an empty shot list loads no tape" with scenarios {
       == CommandResult { stdout: "0 of 0 shots delivered, 0 tape loads, 0 failed copies\n" }
   })
 }
+
+test "a second run restores only what's missing, and leaves an edited shot alone" with scenarios {
+  with_archive("A: a; B: b; C: c", "c1: a; c2: b; c3: c", () => {
+    damage("C", "c")
+    expect run_command("{command} --space 1").exit_code == 1
+
+    write_file("archive/tapes/C", "c")
+    write_file("out/c2/b", "B")
+    expect run_command("{command} --space 1").stdout == """
+      already delivered c1
+      blocked c2
+        name taken: the output folder has something else by this name
+      delivered c3
+      2 of 3 shots delivered, 1 tape load, 0 failed copies
+
+      """
+    expect read_file("out/c2/b") == "B"
+  })
+}
+
+test "Ctrl-C reports what was done, calls nothing lost and empties the disk" with scenarios {
+  with_archive("A: a1 a2; B: b", "c1: a1; c2: a2 b", () => {
+    process = scenarios.start_command("{command} --space 1K --speedup 1 --drives 1")
+    expect process.wait_for_exit(each(30s, 40s, 50s)) is none
+    expect files_in("disk").size == 1
+
+    process.signal(:int)
+    expect process.wait_for_exit(1s) == 130
+    expect process.stdout()
+      == "delivered c1\nunfinished c2\n1 of 2 shots delivered, 2 tape loads, 0 failed copies\n"
+    expect files_in("disk").is_empty()
+  })
+}
+
+test "a full disk stops the run, and calls nothing lost" with scenarios {
+  with_archive("A: background", "c1: background", () => {
+    room = each(5, 15)  // It fills during the read, or during the hand-off.
+    main_host().edit_disk(disk => disk.free_bytes = room)
+    result = run_command("{command} --space 1K")
+    expect result.exit_code == 3 and result.stderr.contains("full")
+    expect result.stdout == "unfinished c1\n0 of 1 shot delivered, 1 tape load, 0 failed copies\n"
+    expect files_in("disk").is_empty() and files_in("out").is_empty()
+  })
+}
+
+test "two runs can't share a staging disk or an output folder" with scenarios {
+  with_archive("A: a; B: b", "c1: a b", () => {
+    first = scenarios.start_command("{command} --space 1K --speedup 1")
+    expect first.wait_for_exit(30s) is none
+
+    second = run_command(
+      "archive shots.csv --space 1K {each("--staging disk --out other", "--staging other --out out")}"
+    )
+    expect second.exit_code == 2 and second.stderr.starts_with("recall: another run is using")
+    expect first.wait_for_exit(1m) == 0
+  })
+}
+
+test "whatever fails, no shot is half delivered, and another run finishes the job" with scenarios {
+  with_archive("A: bg/sky hero; B: foe bg/sky", "c1: bg/sky hero; c2: bg/sky foe", () => {
+    damage("A", "bg/sky")
+    first = simulate(() => run_command("{command} --space 10"))
+    main_host().power_loss()
+    for (shot, cel) in [("c1", "hero"), ("c2", "foe")] {
+      exists = main_host().edit_disk(disk => disk.is_folder("out/{shot}"))
+      if exists or first.stdout.contains("delivered {shot}") {
+        expect read_file("out/{shot}/bg/sky") == "bg/sky" and read_file("out/{shot}/{cel}") == cel
+      }
+    }
+
+    expect run_command("{command} --space 10").exit_code == 0
+    expect files_in("out") == ["out/c1/bg/sky", "out/c1/hero", "out/c2/bg/sky", "out/c2/foe"]
+    expect files_in("disk").is_empty()
+  })
+}

@@ -1,20 +1,37 @@
 // The list of delivered shots, and of what blocks the others.
+import ./copies { Loss }
 import ./job { Job }
-import ./scheduler { Blocker, Outcome, Totals }
 
-// `outcomes` has one for each of the job's shots.
-pub fn render(job: Job, outcomes: [Outcome], totals: Totals) -> Text {
+pub data Summary {
+  outcomes: List<Outcome>,  // one for each of the job's shots
+  totals: Totals,
+  trouble: Text?,  // why the run stopped early, if it did
+}
+
+pub type Outcome = delivered | delivered_earlier | blocked(List<Blocker>) | unfinished
+
+// Why a shot can't be delivered.
+pub type Blocker = lost(Loss) | uncataloged(path: Text) | too_large(bytes: i128) | name_taken
+
+// A failed copy counts even if a duplicate saved the file.
+pub data Totals { tape_loads: Size, failed_copies: Size }
+
+pub fn Outcome.is_delivered(self) -> Bool { self is :delivered | :delivered_earlier }
+
+pub fn render(job: Job, summary: Summary) -> Text {
+  Summary { outcomes, totals, .. } = summary
   var text = ""
   for at, outcome in outcomes {
     name = job.shots[at].name
     text += match outcome {
       :delivered => "delivered {name}\n"
+      :delivered_earlier => "already delivered {name}\n"
       :blocked(blockers) => "blocked {name}\n{blockers.map(each => explain(job, each)).join("")}"
       :unfinished => "unfinished {name}\n"
     }
   }
 
-  delivered = outcomes.count(outcome => outcome is :delivered)
+  delivered = outcomes.count(outcome => outcome.is_delivered())
   text += "{delivered.with_commas()} of {outcomes.size.with_noun("shot", "shots")} delivered, "
   text += "{totals.tape_loads.with_noun("tape load", "tape loads")}, "
   text + "{totals.failed_copies.with_noun("failed copy", "failed copies")}\n"
@@ -22,6 +39,7 @@ pub fn render(job: Job, outcomes: [Outcome], totals: Totals) -> Text {
 
 fn explain(job: Job, blocker: Blocker) -> Text {
   match blocker {
+    :name_taken => "  name taken: the output folder has something else by this name\n"
     :too_large(bytes) => "  too large: needs {bytes} bytes of staging space\n"
     :uncataloged(path) => "  not cataloged: {path}\n"
     :lost(loss) => {

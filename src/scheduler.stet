@@ -8,6 +8,7 @@ import ./dispatcher { Dispatcher, DriveId, Request, Swap }
 import ./job { Job, ShotId }
 import ./ledger { Ledger }
 import ./lineup { Lineup }
+import ./report { Blocker, Outcome, Totals }
 
 // Work for a drive. A file that no begun shot needs has no space, so it's read without being kept,
 // just to learn whether it's lost.
@@ -16,15 +17,6 @@ pub data Read { file: FileId, location: Location, is_kept: Bool }
 
 // Work on the staging disk. `caught_up` says that it has just run out, so drives may now swap.
 pub type Chore = hand_off(ShotId) | remove(FileId) | caught_up | stop
-
-// What has become of a shot so far.
-pub type Outcome = delivered | blocked(List<Blocker>) | unfinished
-
-// Why a shot can't be delivered.
-pub type Blocker = too_large(bytes: i128) | uncataloged(path: Text) | lost(Loss)
-
-// A failed copy counts even if a duplicate saved the file.
-pub data Totals { tape_loads: Size, failed_copies: Size }
 
 type FileState = on_tape | requested | staged | lost(Box<Loss>)
 

@@ -136,6 +136,7 @@ fn Referee.check_outcome(self, shot: ShotId) {
     :uncataloged(path) => "{path}"
     :lost(loss) => "{loss.file.path}"
     :too_large(_) => "too large"
+    :name_taken => panic("only the worker looks in the outbox")
   })
 
   for file in lost {

@@ -1,16 +1,18 @@
 // Runs a recall. Each drive has a task, and one more looks after the staging disk. They share only
 // the scheduler and the arm.
+import io
 import system
 import tasks
 import ./copies { Fault }
 import ./dispatcher { DriveId, Swap }
-import ./job { Job }
+import ./job { Job, ShotId }
 import ./library { Arm, Drive, Interrupted, Library }
-import ./outbox { Outbox }
+import ./outbox { Found, Outbox }
+import ./report { Outcome, Summary }
 import ./scheduler { Read, Scheduler }
 import ./staging { Staging }
 
-pub shared port Schedule = Scheduler {
+shared port Schedule = Scheduler {
   next_order,
   unloaded,
   load_failed,
@@ -24,13 +26,46 @@ pub shared port Schedule = Scheduler {
 // Woken whenever a task has changed the schedule.
 const changed = tasks.Notify.new()
 
-pub data Worker { job: Frozen<Job>, library: Library, staging: Staging, outbox: Outbox }
+pub data Worker {
+  job: Frozen<Job>,
+  found: SideTable<ShotId, Found>,  // what the outbox had under each shot's name
+  library: Library,
+  staging: Staging,
+  outbox: Outbox,
+}
 
-// Works until every shot is delivered or blocked. The first failure stops all the tasks.
-pub fn Worker.run(self, drives: Size) {
-  with Arm = library.new_arm() {
-    _ = tasks.all(() => @do_chores(), () => tasks.each_index(drives, n => @operate(DriveId(n))))
+// Works until every shot is delivered or blocked, or until a disk fails or the task is canceled.
+pub fn Worker.run(self, space: Size, drives: Int) -> Summary {
+  wanted = @job.shot_ids().filter(shot => @found[shot] is :nothing)
+  busy_drives = min(drives, @job.catalog.tapes.size)  // Any others would stay empty.
+  with Schedule = Scheduler(@job, wanted, space, busy_drives), Arm = library.new_arm() {
+    var trouble: Text? = none
+    @run_tasks(busy_drives) catch e {
+      trouble = match e {
+        io.Error(error) if error.reason is not :canceled => error.unquoted()
+        io.Error(_) | Interrupted(_) => "interrupted"
+      }
+    }
+
+    outcomes = @job.shot_ids().map(shot => match @found[shot] {
+      :nothing => Schedule.outcome(shot)
+      :the_shot => Outcome.delivered_earlier
+      :something_else => Outcome.blocked([:name_taken])
+    })
+
+    Summary { outcomes, totals: Schedule.totals(), trouble }
   }
+}
+
+// Removes what a run that stopped early has left on the disks.
+pub fn Worker.clean_up(self) {
+  @staging.clear()
+  @outbox.discard_partial()
+}
+
+// The first failure stops all the tasks.
+fn Worker.run_tasks(self, drives: Size) {
+  _ = tasks.all(() => @do_chores(), () => tasks.each_index(drives, n => @operate(DriveId(n))))
 }
 
 fn Worker.do_chores(self) {
