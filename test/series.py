@@ -1,0 +1,89 @@
+#!/usr/bin/env python3
+"""Recalls a made-up series with the built program, $PROGRAM, and checks every byte and report line.
+
+Each episode has two tapes of drawings, and shares backgrounds with the others. Every tape has a
+duplicate, one tape is missing, and one copy in a hundred is damaged.
+Set EPISODES=26 for a whole series.
+"""
+import hashlib
+import os
+import random
+import re
+import subprocess
+import time
+from pathlib import Path
+
+EPISODES = int(os.environ.get("EPISODES", 4))
+SHOTS_PER_EPISODE = 300
+SPACE = int(os.environ.get("SPACE", 600_000))  # about twenty shots
+MISSING_TAPE = "EP01-0"
+rng = random.Random(1)
+
+
+def contents(path):
+    own = random.Random(path)
+    return own.randbytes(own.randrange(20_000 if path.startswith("bg/") else 2000))
+
+
+def plan_series():
+    tapes = {f"BG{n}": [f"bg/{n}-{i}.tga" for i in range(100)] for n in range(2)}
+    backgrounds = tapes["BG0"] + tapes["BG1"]
+    shots = {}
+    for episode in range(EPISODES):
+        for cut in range(SHOTS_PER_EPISODE):
+            name = f"ep{episode:02}-c{cut:03}"
+            cels = [f"cels/{name}-{n}.tga" for n in range(rng.randrange(1, 40))]
+            for cel in cels:
+                tapes.setdefault(f"EP{episode:02}-{rng.randrange(2)}", []).append(cel)
+            shots[name] = cels + [rng.choice(backgrounds)]
+    tapes |= {f"DUP-{label}": paths for label, paths in tapes.items()}
+    return tapes, dict(rng.sample(list(shots.items()), len(shots)))
+
+
+def write_archive(tapes):
+    """Returns the files that have a good copy."""
+    Path("archive/tapes").mkdir(parents=True)
+    rows, readable = ["file,size,sha256,tape,offset"], set()
+    for label, paths in tapes.items():
+        image = bytearray()
+        for path in paths:
+            data = contents(path)
+            rows.append(f"{path},{len(data)},{hashlib.sha256(data).hexdigest()},{label},{len(image)}")
+            image += data
+            if data and rng.random() < 0.01:
+                image[-1] ^= 1
+            elif label != MISSING_TAPE:
+                readable.add(path)
+        if label != MISSING_TAPE:
+            Path("archive/tapes", label).write_bytes(image)
+    Path("archive/catalog.csv").write_text("\n".join(rows))
+    return readable
+
+
+tapes, shots = plan_series()
+readable = write_archive(tapes)
+Path("shots.csv").write_text(
+    "shot,file\n" + "".join(f"{name},{path}\n" for name, paths in shots.items() for path in paths)
+)
+
+start = time.monotonic()
+arguments = f"archive shots.csv --staging disk --space {SPACE} --out out".split()
+run = subprocess.run([os.environ["PROGRAM"], *arguments], capture_output=True, text=True)
+assert run.returncode == 1, run.stderr[-1000:]
+*lines, totals = run.stdout.splitlines()
+print(f"{totals}, from {len(tapes)} tapes in {time.monotonic() - start:.1f} s")
+
+expected, delivered = [], []
+for name, paths in shots.items():
+    lost = [f"  lost: {path}" for path in paths if path not in readable]
+    expected += [f"blocked {name}", *lost] if lost else [f"delivered {name}"]
+    if not lost:
+        delivered.append(name)
+        assert all(Path("out", name, path).read_bytes() == contents(path) for path in paths), name
+
+assert [line for line in lines if not line.startswith("    ")] == expected
+assert sorted(os.listdir("out")) == sorted(delivered)
+assert os.listdir("disk/.recall-staging") == []
+
+# Taking the shots in the list's order would need hundreds of loads.
+assert int(re.search(r"([\d,]+) tape loads", totals)[1].replace(",", "")) <= 4 * len(tapes), totals
