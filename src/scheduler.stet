@@ -2,6 +2,7 @@
 // and tell it what happened. It never waits, and touches no tape or disk itself.
 //
 // A task that's told to wait has changed nothing by asking, so it needn't wake the others.
+import sorted { SortedSet }
 import ./catalog { FileId, Location, TapeId }
 import ./copies { Fault, Faults, Loss }
 import ./dispatcher { Dispatcher, DriveId, Request, Swap }
@@ -16,7 +17,7 @@ pub type Order = swap(Swap) | read(Read) | stop
 pub data Read { file: FileId, location: Location, is_kept: Bool }
 
 // Work on the staging disk. `caught_up` says that it has just run out, so drives may now swap.
-pub type Chore = hand_off(ShotId) | remove(FileId) | caught_up | stop
+pub type Chore = hand_off(ShotId) | remove(List<FileId>) | caught_up | stop
 
 type FileState = on_tape | requested | staged | lost(Box<Loss>)
 
@@ -24,6 +25,7 @@ type Progress {
   state: FileState = :on_tape,
   faults: Faults = Map(),
   has_been_read: Bool = false,
+  turns_left: Size = 0,           // how many shots in the lineup need it
   awaited_by: List<ShotId> = [],  // the begun shots that are waiting for it
 }
 
@@ -38,7 +40,8 @@ pub type Scheduler {
   awaiting: Map<ShotId, Size> = Map(),  // how many files each begun shot is waiting for
   settled: Deque<ShotId> = Deque(),     // begun shots whose files are all staged or lost
   handing_off: ShotId? = none,
-  spare: List<FileId> = [],   // staged files that no begun shot needs
+  // The staged files that no begun shot needs, by `turns_left`. Keeping them saves swaps.
+  spare: SortedSet<(Size, FileId)> = SortedSet.new(),
   is_disk_busy: Bool = true,  // whether a chore may be under way or due
   delivered: Set<ShotId> = Set(),
   tape_loads: Size = 0,
@@ -52,7 +55,7 @@ pub fn Scheduler.new(
 ) -> Scheduler {
   var files = Map<FileId, Progress>()
   for shot in shots {
-    for file in job.shots[shot].files { files[file] = Progress {} }
+    for file in job.shots[shot].files { files.get_or_insert(file, Progress {}).turns_left += 1 }
   }
 
   ledger = Ledger(space, SideTable.filled_by(job.catalog.files, file => file.size))
@@ -112,7 +115,7 @@ pub fn Scheduler.next_chore(edit self) -> Chore? {
   }
 
   while @is_disk_busy {
-    if @spare.pop() is some(file) { return @evict(file) }
+    if @spare.first() is some((0, file)) { return @evict([file]) }
     if @lineup.first() is some(shot) and @try_turn(shot) { continue }
     match @settled.pop_front() {
       some(shot) if @is_whole(shot) => {
@@ -121,6 +124,7 @@ pub fn Scheduler.next_chore(edit self) -> Chore? {
       }
       some(shot) => @end(shot)
       none => {
+        if @spares_in_the_way() is some(files) { return @evict(files) }
         @is_disk_busy = false
         return :caught_up
       }
@@ -169,22 +173,30 @@ fn Scheduler.is_whole(self, shot: ShotId) -> Bool {
 // to be blocked takes no space. Its files are only read to find out what else it lacks.
 fn Scheduler.try_turn(edit self, shot: ShotId) -> Bool {
   files = copy @job.shots[shot].files
-  if not @blockers(shot).is_empty() {
-    for file in files {
-      if not @files[file].has_been_read { @request(file) }
-    }
-  } else if @ledger.try_begin(shot, files) {
-    missing = files.filter(file => @files[file].state is not :staged)
-    for file in missing { @files[file].awaited_by.push(shot) }
-
-    if missing.is_empty() { @settled.push_back(shot) } else { @awaiting[shot] = missing.size }
-    for file in missing { @request(file) }
+  if @blockers(shot).is_empty() {
+    if not @ledger.try_begin(shot, files) { return false }
+    @gather(shot, files.filter(file => @files[file].state is not :staged))
   } else {
-    return false
+    for file in files.filter(each => not @files[each].has_been_read) { @request(file) }
   }
 
   @lineup.remove(shot)
+  for file in files {
+    was_spare = @spare.remove(@spare_key(file))
+    @files[file].turns_left -= 1
+    if was_spare and not @ledger.is_needed(file) { _ = @spare.add(@spare_key(file)) }
+  }
+
   true
+}
+
+fn Scheduler.gather(edit self, shot: ShotId, missing: [FileId]) {
+  if missing.is_empty() { return @settled.push_back(shot) }
+  @awaiting[shot] = missing.size
+  for file in missing {
+    @files[file].awaited_by.push(shot)
+    @request(file)
+  }
 }
 
 fn Scheduler.request(edit self, file: FileId) {
@@ -231,12 +243,37 @@ fn Scheduler.end(edit self, shot: ShotId) {
   @ledger.end(shot)
   for file in @job.shots[shot].files {
     if @ledger.is_needed(file) { continue }
-    if @files[file].state is :staged { @spare.push(file) } else { @ledger.release(file) }
+    if @files[file].state is :staged {
+      _ = @spare.add(@spare_key(file))
+    } else {
+      @ledger.release(file)
+    }
   }
 }
 
-fn Scheduler.evict(edit self, file: FileId) -> Chore {
-  @ledger.release(file)
-  @files[file].state = :on_tape
-  :remove(file)
+fn Scheduler.spare_key(self, file: FileId) -> (Size, FileId) { (@files[file].turns_left, file) }
+
+// The least wanted spare files whose space would let the next shot begin, if there are enough.
+fn Scheduler.spares_in_the_way(self) -> List<FileId>? {
+  files = @job.shots[try @lineup.first()].files
+  its_own = Set.of(files)
+  var shortfall = @ledger.shortfall(files), chosen = List<FileId>()
+  for (_, file) in @spare.iter() {
+    if its_own.has(file) { continue }
+    chosen.push(file)
+    shortfall -= @job.catalog.files[file].size
+    if shortfall <= 0 { return chosen }
+  }
+
+  none
+}
+
+fn Scheduler.evict(edit self, files: [FileId]) -> Chore {
+  for file in files {
+    @ledger.release(file)
+    _ = @spare.remove(@spare_key(file))
+    @files[file].state = :on_tape
+  }
+
+  :remove(files)
 }

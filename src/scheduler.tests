@@ -93,7 +93,7 @@ fn Referee.step_disk(edit self) -> Bool {
       expect @job.shots[shot].files.all(file => @whole.has(file))
       expect @handed_off.add(shot)
     }
-    some(:remove(file)) => {
+    some(:remove(files)) => for file in files {
       for shot in @scheduler.awaiting.keys() + @scheduler.settled.map(shot => shot) {
         expect not @job.shots[shot].files.has(file)
       }
@@ -198,4 +198,16 @@ test "a duplicate tape stays on the shelf if nothing fails" {
 test "a tape of shared artwork stays loaded while the others come and go" {
   tapes = "Art: s1 s2 s3; A: a; B: b; C: c"
   expect played(tapes, "x: s1 a; y: s2 b; z: s3 c", space: 3, drives: 2).loads.size == 4
+}
+
+test "a shared file is kept for the next shot, even if there's room for only one" {
+  referee = played("Art: sky; A: a b c", "x: sky a; y: sky b; z: sky c", space: 4, drives: 1)
+  expect referee.loads.size == 2
+  expect referee.reads.sorted().join(" ") == "a b c sky"
+}
+
+test "a file that's kept for a later shot gives way to the next one, and is read again" {
+  shots = "x: sky a1 a2; y: b1 b2 b3; z: sky c1 c2"
+  referee = played("A: sky a1 a2 b1 b2 b3 c1 c2", shots, space: 7, drives: 1)
+  expect referee.reads.join(" ") == "sky a1 a2 b1 b2 b3 c1 c2 sky"
 }

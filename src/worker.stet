@@ -77,7 +77,7 @@ fn Worker.do_chores(self) {
         @outbox.deliver(@job.shots[shot], @job.catalog, @staging)
         Log.line("handed off {@job.shots[shot].name}")
       }
-      :remove(file) => @staging.remove(file)
+      :remove(files) => for file in files { @staging.remove(file) }
       :caught_up => {}
       :stop => return
     }
