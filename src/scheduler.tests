@@ -1,7 +1,7 @@
 // A referee plays the drives and the disk for the scheduler, in any order, and checks each thing
 // that it's told to do against the rules in NOTES.md. It keeps its own record of the world.
 import random
-import ./sketch { job_of }
+import ./sketch { job_of, random_sketch }
 
 type Referee {
   scheduler: Scheduler,
@@ -150,17 +150,6 @@ fn played(tapes: Str, shots: Str, space: Size, drives: Size) -> Referee {
   var referee = Referee(job_of(tapes, shots), space, drives)
   referee.play(_ => 0)
   referee
-}
-
-fn random_sketch(edit rng: random.Rng, lists: Size, longest: Size) -> Text {
-  names = ["a", "b", "c", "d", "ee", "ff", "gg", "hhh", "iii", "jjjjj"]
-  var sketch = ""
-  for list in 0..lists {
-    sketch += "; n{list}:"
-    for _ in 0..=rng.below(longest) { sketch += " {names[rng.below(names.size)]}" }
-  }
-
-  sketch
 }
 
 test "the rules hold for any archive, damage and order of events" (seed: u32) {

@@ -1,6 +1,7 @@
 // Small archives for tests, from a shorthand. "A: sky cel; B: sky" is two tapes and their files in
 // order, or two shots and their files. A file holds its own name, so that's also its size.
 import codec
+import random
 import sha256
 import ./catalog
 import ./job { Job }
@@ -39,4 +40,16 @@ pub fn shot_list_of(shots: Str) -> Text {
 
 pub fn job_of(tapes: Str, shots: Str) -> Job {
   job.parse(catalog.parse(catalog_of(tapes)), shot_list_of(shots))
+}
+
+// It draws from only ten files, so that the lists overlap.
+pub fn random_sketch(edit rng: random.Rng, lists: Size, longest: Size) -> Text {
+  names = ["a", "b", "c", "d", "ee", "ff", "gg", "hhh", "iii", "jjjjj"]
+  var sketch = ""
+  for list in 0..lists {
+    sketch += "; n{list}:"
+    for _ in 0..=rng.below(longest) { sketch += " {names[rng.below(names.size)]}" }
+  }
+
+  sketch
 }
