@@ -12,9 +12,9 @@ import ./job { Job }
 import ./library { Library, Speedup }
 import ./outbox { Outbox }
 import ./report
+import ./rows
 import ./staging { Staging }
 import ./worker { Worker }
-import ./rows
 
 // Restores animated shots from archive tapes.
 data Options {
@@ -83,14 +83,7 @@ fn recall(options: Options) -> u8 {
     return complain(:stopped_early, "the report is incomplete: {e.unquoted()}")
   }
 
-  if summary.trouble is some(message) {
-    tasks.uncanceled(grace, () => worker.clean_up()) catch e {
-      io.print_error("recall: left for the next run to clean up: {e.unquoted()}")
-    }
-
-    return complain(:stopped_early, message)
-  }
-
+  if summary.trouble is some(message) { return complain(:stopped_early, message) }
   if summary.outcomes.all(outcome => outcome.is_delivered()) { return Ending.all_delivered.code }
   Ending.some_blocked.code
 }

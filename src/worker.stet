@@ -41,6 +41,7 @@ pub fn Worker.run(self, space: Size, drives: Int) -> Summary {
   with Schedule = Scheduler(@job, wanted, space, busy_drives), Arm = library.new_arm() {
     var trouble: Text? = none
     @run_tasks(busy_drives) catch e {
+      @clean_up()
       trouble = match e {
         io.Error(error) if error.reason is not :canceled => error.unquoted()
         io.Error(_) | Interrupted(_) => "interrupted"
@@ -58,9 +59,13 @@ pub fn Worker.run(self, space: Size, drives: Int) -> Summary {
 }
 
 // Removes what a run that stopped early has left on the disks.
-pub fn Worker.clean_up(self) {
-  @staging.clear()
-  @outbox.discard_partial()
+fn Worker.clean_up(self) {
+  as_cleanup(() => {
+    @staging.clear()
+    @outbox.discard_partial()
+  }) catch e {
+    Log.line("left for the next run to clean up: {e}")
+  }
 }
 
 // The first failure stops all the tasks.
