@@ -21,3 +21,27 @@
    listed with all that blocks it.
 6. The arm moves one tape at a time, and a tape is in one drive at a time.
 7. A drive reads in tape order, and keeps its tape while a file is still wanted from it.
+
+## Other rules
+- A copy fails if its tape won't load, can't be read, ends too soon or has the wrong checksum. Neither
+  a failed copy nor a tape that won't load is tried again until the next run.
+- Trouble with the staging disk or the output folder stops the run, and never fails a copy. The shots
+  that were left are listed as unfinished, and a blocked one's list may then be incomplete.
+- An archive with no tapes/ folder is refused, so that one that isn't mounted doesn't look lost.
+- A file that isn't in the catalog blocks its shots, and is listed as not cataloged, not as lost.
+- A shared file that only later shots need is kept until its space is wanted, and may be read twice.
+- A drive starts another pass over its tape if shots that were begun later want files behind its head.
+- `--space` counts the files' bytes, and not the file system's overhead or the output folder. KB, MB
+  and GB are powers of 1,000.
+- A shot whose name is taken in the output folder is never overwritten. It counts as delivered if all
+  its files there are right, whatever else is beside them, and is otherwise blocked.
+- The worker keeps to `.recall-staging` on the staging disk, and puts a shot together in
+  `.recall-partial` in the output folder. It empties both at the start. A second run on the same
+  staging folder or output folder is refused.
+- Shots are reported in the shot list's order. A repeated row counts once, and other columns are
+  ignored. Any mistake in either CSV file stops the run before it begins, including copies of a file
+  that differ in size or checksum.
+- Names are compared exactly, and can't have control characters. A shot's or a tape's can't have a
+  slash or start with a dot, and a file's path can't leave its shot's folder.
+- At `--speedup 1`, the arm takes 10 s a trip and threading 15 s. Tape winds at 10 GB/s and reads at
+  300 MB/s. The last tapes stay in their drives, and a load that fails is counted among the loads.
