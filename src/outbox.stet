@@ -24,14 +24,22 @@ pub fn Outbox.open(path: Path) -> Outbox {
 }
 
 pub fn Outbox.look_for(self, shot: Shot, catalog: Catalog) -> Found {
+  // A shot counts as delivered only if its own folder is found whole.
+  claim if succeeds and result is :the_shot {
+    Outbox.has_whole_shot(name: shot.name, shot: shot) returned true
+  }
+
   if not @folder.exists(shot.name) { return :nothing }
   if @has_whole_shot(shot.name, shot, catalog) { :the_shot } else { :something_else }
 }
 
 pub fn Outbox.deliver(self, shot: Shot, catalog: Catalog, staging: Staging) {
   // A folder gets a shot's name only after it has been read back and found whole, and synced.
-  claim before io.Folder.rename_new(_, _, _, _, _) {
-    last Outbox.has_whole_shot returned true and io.Folder.sync_tree returned _
+  claim before io.Folder.rename_new(_, from, to, _, _) {
+    from == partial
+      and to == shot.name
+      and last Outbox.has_whole_shot(name: partial, shot: shot) returned true
+      and io.Folder.sync_tree(path: partial) returned _
   }
 
   claim if succeeds { io.Folder.rename_new returned _ }
@@ -52,6 +60,13 @@ pub fn Outbox.deliver(self, shot: Shot, catalog: Catalog, staging: Staging) {
 pub fn Outbox.discard_partial(self) { @folder.remove_tree(partial) }
 
 fn Outbox.has_whole_shot(self, name: Str, shot: Shot, catalog: Catalog) -> Bool {
+  // Every file on the shot's list has been checked, and one that isn't cataloged can't be.
+  claim if succeeds and result {
+    shot.uncataloged.is_empty() and every id in shot.files {
+      Outbox.has_file(name: name, file: catalog.files[id]) returned true
+    }
+  }
+
   shot.uncataloged.is_empty() and shot.files.all(file => @has_file(name, catalog.files[file]))
 }
 

@@ -40,3 +40,15 @@ test "anything else under the shot's name is noticed, and never replaced" {
   expect deliver_with("cel") fails io.Error { reason: :exists, .. }
   expect io.read_text(system.any_path(path)) == "edited"
 }
+
+test "a delivered shot isn't whole once its list has gained a file, cataloged or not" {
+  deliver_with("cel")
+  Job { catalog, shots } = job_of("A: bg/sky cel sea", "c1: bg/sky cel {each("sea", "moon")}")
+  expect Outbox.open("out").look_for(shots[0], catalog) == :something_else
+}
+
+test "nothing vouches for a file that isn't cataloged, even if the folder has one by that name" {
+  deliver_with("cel")
+  Job { catalog, shots } = job_of("A: bg/sky", "c1: bg/sky cel")
+  expect Outbox.open("out").look_for(shots[0], catalog) == :something_else
+}
