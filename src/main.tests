@@ -129,6 +129,32 @@ test "a second run restores only what's missing, and leaves an edited shot alone
   })
 }
 
+test "a shot whose list has grown since it was delivered is listed with what else blocks it"
+    with scenarios {
+  with_archive("A: a big; B: b", "c1: a", () => {
+    expect run_command("{command} --space 2").exit_code == 0
+
+    damage("B", "b")
+    write_file("shots.csv", sketch.shot_list_of("c1: a moon b big; c2: b"))
+    result = run_command("{command} --space 2")
+    expect result.exit_code == 1
+    expect result.stdout == """
+      blocked c1
+        name taken: the output folder has something else by this name
+        not cataloged: moon
+        lost: b
+          B at 0: wrong checksum
+        too large: needs 5 bytes of staging space
+      blocked c2
+        lost: b
+          B at 0: wrong checksum
+      0 of 2 shots delivered, 1 tape load, 1 failed copy
+
+      """
+    expect files_in("out") == ["out/c1/a"]
+  })
+}
+
 test "Ctrl-C reports what was done, calls nothing lost and empties the disk" with scenarios {
   with_archive("A: a1 a2; B: b", "c1: a1; c2: a2 b", () => {
     process = scenarios.start_command("{command} --space 1K --speedup 1 --drives 1")

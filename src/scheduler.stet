@@ -145,13 +145,15 @@ pub fn Scheduler.totals(self) -> Totals {
   Totals { tape_loads: @tape_loads, failed_copies }
 }
 
-// All that's known to block this shot so far.
-fn Scheduler.blockers(self, shot: ShotId) -> List<Blocker> {
+// All that's known to block this shot so far, even if it's not one of those being restored.
+pub fn Scheduler.blockers(self, shot: ShotId) -> List<Blocker> {
   var blockers = @job.shots[shot].uncataloged.map(path => Blocker.uncataloged(path))
   var bytes = i128(0)
   for file in @job.shots[shot].files {
     bytes += @job.catalog.files[file].size
-    if @files[file].state is :lost(loss) { blockers.push(:lost(loss)) }
+    if @files.get(file) is some(progress) and progress.state is :lost(loss) {
+      blockers.push(:lost(loss))
+    }
   }
 
   if bytes > @ledger.capacity { blockers.push(:too_large(bytes)) }

@@ -8,7 +8,7 @@ import ./dispatcher { DriveId, Swap }
 import ./job { Job, ShotId }
 import ./library { Arm, Drive, Interrupted, Library }
 import ./outbox { Found, Outbox }
-import ./report { Outcome, Summary }
+import ./report { Blocker, Outcome, Summary }
 import ./scheduler { Read, Scheduler }
 import ./staging { Staging }
 
@@ -20,6 +20,7 @@ shared port Schedule = Scheduler {
   read_failed,
   next_chore,
   outcome,
+  blockers,
   totals,
 }
 
@@ -51,7 +52,7 @@ pub fn Worker.run(self, space: Size, drives: Int) -> Summary {
     outcomes = @job.shot_ids().map(shot => match @found[shot] {
       :nothing => Schedule.outcome(shot)
       :the_shot => Outcome.delivered_earlier
-      :something_else => Outcome.blocked([:name_taken])
+      :something_else => Outcome.blocked([Blocker.name_taken] + Schedule.blockers(shot))
     })
 
     Summary { outcomes, totals: Schedule.totals(), trouble }
