@@ -41,6 +41,11 @@ pub fn Drive.new(take library: Library) -> Drive { Drive { library } }
 pub fn Drive.load(edit self, label: Str) fails Fault | Interrupted | io.Error {
   require @image is none
 
+  // Only the arm brings a tape, and it takes back one that won't load.
+  claim before io.open(_) { Drive.use_arm returned _ }
+  claim if succeeds { @image is not none } else { @image is none }
+  claim if fails Fault { Drive.use_arm.calls.size == 2 }
+
   @use_arm()
   @spend(threading)
   @image = io.open("{@library.shelf}/{label}") catch e {
@@ -51,6 +56,10 @@ pub fn Drive.load(edit self, label: Str) fails Fault | Interrupted | io.Error {
 
 pub fn Drive.unload(edit self) fails Interrupted {
   require @image is not none
+
+  // A tape stays in its drive until the arm has taken it.
+  claim (@image is none) == succeeds
+  claim if succeeds { Drive.use_arm returned _ }
 
   @wind_to(0)
   @use_arm()

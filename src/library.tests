@@ -49,6 +49,28 @@ test "drives take turns with the arm, and thread their tapes at the same time" {
   expect ready_after.sorted() == [25s, 35s, 45s]
 }
 
+test "drives rewind at the same time, and take turns with the arm to unload" {
+  sim.set_max_delay(0ms)
+  var drives = List.filled_by(3, _ => new_drive())
+  for at, label in ["A", "B", "C"] {
+    drives[at].load(label)
+    drives[at].wind_to(20_000_000_000)
+  }
+
+  start = Clock.monotonic()
+  tasks.each(edit drives, (_, drive) => drive.unload())
+  expect Clock.monotonic() - start == 2s + 3 * 10s
+}
+
+test "a tape that won't load needs the arm again to go back" {
+  sim.set_max_delay(0ms)
+  start = Clock.monotonic()
+  _ = tasks.map(["X", "Y", "Z"], label => { expect read_from(label, 0) fails Fault.unloadable(_) })
+
+  // The first tape is ready to go back after 25 s, but the arm is busy until 30 s.
+  expect Clock.monotonic() - start == 6 * 10s
+}
+
 test "a cancel is never taken for a bad tape" {
   tasks.limit_waits(each(5s, 20s, 30s), () => { expect read_from("Z", 2) fails Interrupted {} })
 }

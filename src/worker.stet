@@ -107,7 +107,15 @@ fn Worker.operate(self, id: DriveId) {
 
 fn Worker.swap_tape(self, edit drive: Drive, id: DriveId, swap: Swap) {
   // A tape is given up only if this drive has just failed to load it.
-  claim before Schedule.load_failed(_, _, _) { Drive.load failed Fault }
+  claim before Schedule.load_failed(by, tape, _) {
+    by == id and tape == swap.load and Drive.load failed Fault
+  }
+
+  // No other drive is offered this one's last tape until it's back on the shelf.
+  claim before Schedule.unloaded(by) { by == id and Drive.unload returned _ }
+  claim before Drive.load(_, label) {
+    label == @job.catalog.tapes[swap.load] and (swap.unload is none or Schedule.unloaded called)
+  }
 
   if swap.unload is not none {
     drive.unload()

@@ -1,4 +1,5 @@
 import random
+import sim
 import system { FakeDisk }
 import ./sketch { job_of, lists_of, random_sketch }
 
@@ -20,21 +21,25 @@ fn write_tapes(edit rng: random.Rng, tapes: Str) -> Set<Text> {
   readable
 }
 
+fn worker_for(tapes: Str, shots: Str, speedup: Int) -> Worker {
+  job = job_of(tapes, shots)
+  Worker {
+    found: SideTable.filled(job.shots, :nothing),
+    job: Frozen.of(job),
+    library: Library { shelf: "tapes", speedup },
+    staging: Staging.open("disk"),
+    outbox: Outbox.open("out"),
+  }
+}
+
 test "the real tasks deliver all that can be, and never overfill the disk" (seed: u32) {
   var rng = random.new(seed)
   (tapes, shots) = (random_sketch(edit rng, 5, 9), random_sketch(edit rng, 6, 3))
   (space, drives) = (rng.below(14), 1 + rng.below(4))
   readable = write_tapes(edit rng, tapes)
-  job = job_of(tapes, shots)
-  worker = Worker {
-    found: SideTable.filled(job.shots, :nothing),
-    job: Frozen.of(job),
-    // The faster the library, the more often the drives have to wait for the disk.
-    library: Library { shelf: "tapes", speedup: 100.pow(rng.below(4)) },
-    staging: Staging.open("disk"),
-    outbox: Outbox.open("out"),
-  }
 
+  // The faster the library, the more often the drives have to wait for the disk.
+  worker = worker_for(tapes, shots, speedup: 100.pow(rng.below(4)))
   summary = always(() => staged_bytes() <= space, () => worker.run(space, drives))
   expect summary.trouble is none and staged_bytes() == 0
   for at, (shot, files) in lists_of(shots) {
@@ -46,4 +51,32 @@ test "the real tasks deliver all that can be, and never overfill the disk" (seed
       expect summary.outcomes[at] is :blocked(_) and not io.exists("out/{shot}")
     }
   }
+}
+
+// How many times a tape has arrived in a drive, or been reported back on the shelf.
+fn tape_moves() -> Int {
+  opened = Disk.open.calls.count(call => {
+    call.args.at is :path(path) and path.display().starts_with("tapes/")
+  })
+
+  opened + Schedule.unloaded.calls.size + Schedule.load_failed.calls.size
+}
+
+test "no tape is used or offered to another drive before the arm has had time to move it" (
+  seed: u32,
+) {
+  sim.set_max_delay(0ms)
+  var rng = random.new(seed)
+  tapes = random_sketch(edit rng, 10, 2)
+  _ = write_tapes(edit rng, tapes)
+  io.remove("tapes/n{rng.below(10)}")
+  worker = worker_for(tapes, random_sketch(edit rng, 6, 5), speedup: 1)
+  (space, drives) = (8 + rng.below(20), 2 + rng.below(3))
+
+  // The arm takes 10 s a trip, and makes one at a time.
+  start = Clock.monotonic()
+  summary =
+    always(() => tape_moves() * 10s <= Clock.monotonic() - start, () => worker.run(space, drives))
+
+  expect summary.trouble is none and tape_moves() >= summary.totals.tape_loads
 }
