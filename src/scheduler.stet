@@ -19,7 +19,7 @@ pub data Read { file: FileId, location: Location, is_kept: Bool }
 // Work on the staging disk. `caught_up` says that it has just run out, so drives may now swap.
 pub type Chore = hand_off(ShotId) | remove(List<FileId>) | caught_up | stop
 
-type FileState = on_tape | requested | staged | lost(Box<Loss>)
+type FileState = on_tape | queued(Location) | reading(Read) | staged | lost(Box<Loss>)
 
 type Progress {
   state: FileState = :on_tape,
@@ -35,7 +35,7 @@ pub type Scheduler {
   lineup: Lineup,
   dispatcher: Dispatcher,
   files: Map<FileId, Progress>,
-  open_requests: Size = 0,  // how many files are :requested
+  open_requests: Size = 0,  // how many files are :queued or :reading
   unloadable: Map<TapeId, Fault> = Map(),
   awaiting: Map<ShotId, Size> = Map(),  // how many files each begun shot is waiting for
   settled: Deque<ShotId> = Deque(),     // begun shots whose files are all staged or lost
@@ -70,7 +70,9 @@ pub fn Scheduler.next_order(edit self, drive: DriveId) -> Order? {
   // only reads onward.
   if @dispatcher.next_read(drive, may_rewind: not @is_disk_busy)
       is some(Request { file, location }) {
-    return :read(Read { file, location, is_kept: @ledger.is_needed(file) })
+    read = Read { file, location, is_kept: @ledger.is_needed(file) }
+    @files[file].state = :reading(read)
+    return :read(read)
   }
 
   if @is_disk_busy { return none }
@@ -91,6 +93,8 @@ pub fn Scheduler.load_failed(edit self, drive: DriveId, tape: TapeId, fault: Fau
 }
 
 pub fn Scheduler.read_succeeded(edit self, read: Read) {
+  require @is_under_way(read)
+
   @files[read.file].has_been_read = true
   if read.is_kept {
     @close_request(read.file, :staged)
@@ -102,6 +106,8 @@ pub fn Scheduler.read_succeeded(edit self, read: Read) {
 }
 
 pub fn Scheduler.read_failed(edit self, read: Read, fault: Fault) {
+  require @is_under_way(read)
+
   @files[read.file].faults[read.location] = fault
   @try_next_copy(read.file)
 }
@@ -167,6 +173,12 @@ fn Scheduler.is_finished(self) -> Bool {
     and not @ledger.has_begun_shots()
 }
 
+fn Scheduler.is_under_way(self, read: Read) -> Bool {
+  @files.get(read.file) is some(progress)
+    and progress.state is :reading(ordered)
+    and ordered == read
+}
+
 fn Scheduler.is_whole(self, shot: ShotId) -> Bool {
   @job.shots[shot].files.all(file => @files[file].state is :staged)
 }
@@ -203,7 +215,6 @@ fn Scheduler.gather(edit self, shot: ShotId, missing: [FileId]) {
 
 fn Scheduler.request(edit self, file: FileId) {
   if @files[file].state is not :on_tape { return }
-  @files[file].state = :requested
   @open_requests += 1
   @try_next_copy(file)
 }
@@ -215,6 +226,7 @@ fn Scheduler.try_next_copy(edit self, file: FileId) {
       :try_copy(location) if @unloadable.get(location.tape) is some(fault) =>
         @files[file].faults[location] = fault
       :try_copy(location) => {
+        @files[file].state = :queued(location)
         @dispatcher.add(Request { file, location })
         return @lineup.set_active(location.tape, true)
       }

@@ -10,6 +10,7 @@ type Referee {
   bad_copies: Set<Location> = Set(),
   bad_tapes: Set<TapeId> = Set(),
   loaded: List<TapeId?>,
+  heads: List<Size>,  // where each drive's latest read began
   orders: List<Order?>,
   chore: Chore? = none,
   on_disk: Set<FileId> = Set(),  // including those that are being written
@@ -27,6 +28,7 @@ fn Referee.new(take job: Job, space: Size, drives: Size) -> Referee {
     job,
     space,
     loaded: List.filled(drives, none),
+    heads: List.filled(drives, 0),
     orders: List.filled(drives, none),
   }
 }
@@ -49,11 +51,50 @@ fn Referee.step_drive(edit self, drive: Size) -> Bool {
 
 fn Referee.begin_order(edit self, drive: Size, order: Order) {
   @orders[drive] = order
-  :read(read) = order else return
+  match order {
+    :read(read) => @begin_read(drive, read)
+    :swap(swap) => @begin_swap(drive, swap)
+    :stop => {}
+  }
+}
+
+fn Referee.begin_read(edit self, drive: Size, read: Read) {
   expect @loaded[drive] == read.location.tape
   expect @job.catalog.files[read.file].copies.has(read.location)
   if read.is_kept { expect @on_disk.add(read.file) }
   expect @on_disk.keys().sum(file => @job.catalog.files[file].size) <= @space
+
+  // A drive passes over nothing that's wanted. It turns back only at the end of a pass, once no
+  // more shots can be begun, and then it starts from the first file.
+  (head, offset) = (@heads[drive], read.location.offset)
+  wanted = @offsets_wanted_from(read.location.tape)
+  if offset >= head {
+    expect wanted.all(other => other < head or other >= offset)
+  } else {
+    expect wanted.all(other => offset <= other < head) and @is_disk_caught_up()
+  }
+
+  @heads[drive] = offset
+}
+
+fn Referee.begin_swap(edit self, drive: Size, swap: Swap) {
+  expect swap.unload == @loaded[drive] and @is_disk_caught_up()
+  if swap.unload is some(tape) { expect @offsets_wanted_from(tape).is_empty() }
+  expect not @offsets_wanted_from(swap.load).is_empty()
+  if @bad_tapes.has(swap.load) { expect not @loads.has(@job.catalog.tapes[swap.load]) }
+  @heads[drive] = 0
+}
+
+fn Referee.offsets_wanted_from(self, tape: TapeId) -> List<Size> {
+  @scheduler.files.filter_map((_, progress) => {
+    if progress.state is :queued(at) and at.tape == tape { at.offset } else { none }
+  })
+}
+
+// It asks a copy of the scheduler, so that asking changes nothing.
+fn Referee.is_disk_caught_up(self) -> Bool {
+  var scheduler = copy @scheduler
+  @chore is none | some(:caught_up) and scheduler.next_chore() is none
 }
 
 fn Referee.end_swap(edit self, drive: Size, tape: TapeId) {

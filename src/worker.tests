@@ -80,3 +80,55 @@ test "no tape is used or offered to another drive before the arm has had time to
 
   expect summary.trouble is none and tape_moves() >= summary.totals.tape_loads
 }
+
+// The offsets that the drives were sent to, in a list for each time that a tape was loaded.
+fn offsets_by_load() -> List<List<Size>> {
+  var loads = List<List<Size>>(), latest = Map<DriveId, Size>()
+  for call in Schedule.next_order.calls {
+    some(some(order)) = call.result else continue
+    match order {
+      :swap(_) => {
+        latest[call.args.drive] = loads.size
+        loads.push([])
+      }
+      :read(read) => loads[latest[call.args.drive]].push(read.location.offset)
+      :stop => {}
+    }
+  }
+
+  loads
+}
+
+test "with room for everything, the real drives read each file once, in one pass" (seed: u32) {
+  var rng = random.new(seed)
+  (tapes, shots) = (random_sketch(edit rng, 4, 9), random_sketch(edit rng, 8, 4))
+  for (label, files) in lists_of(tapes) { Fs.write_file("tapes/{label}", files.join("")) }
+  worker = worker_for(tapes, shots, speedup: 100.pow(rng.below(4)))
+  summary = worker.run(99, 1 + rng.below(3))
+
+  expect offsets_by_load().all(offsets => offsets.is_sorted()) and summary.totals.tape_loads <= 4
+  wanted = Set.of(worker.job.shots.flat_map(shot => shot.files))
+  expect offsets_by_load().sum(offsets => offsets.size) == wanted.size
+}
+
+// Whether the staging disk's task had run out of chores by this call.
+fn was_caught_up(at: Int) -> Bool {
+  latest = Schedule.next_chore.calls.last_where(call => call.start_index < at) else return false
+  latest.result is some(none | some(:caught_up))
+}
+
+test "with little room, the real drives turn back only when the disk has caught up" (seed: u32) {
+  var rng = random.new(seed)
+  tapes = random_sketch(edit rng, 2, 20)
+  _ = write_tapes(edit rng, tapes)
+  worker = worker_for(tapes, random_sketch(edit rng, 12, 3), speedup: 1_000_000)
+  expect worker.run(5 + rng.below(8), 1 + rng.below(2)).trouble is none
+
+  var heads = Map<DriveId, Size>()
+  for call in Schedule.next_order.calls {
+    if call.result is some(some(:swap(_))) { heads[call.args.drive] = 0 }
+    some(some(:read(read))) = call.result else continue
+    expect read.location.offset >= heads[call.args.drive] or was_caught_up(call.start_index)
+    heads[call.args.drive] = read.location.offset
+  }
+}
