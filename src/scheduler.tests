@@ -9,13 +9,16 @@ type Referee {
   space: Size,
   bad_copies: Set<Location> = Set(),
   bad_tapes: Set<TapeId> = Set(),
+  frail_copies: Set<Location> = Set(),  // These go bad once they've been used.
+  frail_tapes: Set<TapeId> = Set(),
   loaded: List<TapeId?>,
   heads: List<Size>,  // where each drive's latest read began
   orders: List<Order?>,
   chore: Chore? = none,
   on_disk: Set<FileId> = Set(),  // including those that are being written
   whole: Set<FileId> = Set(),
-  tried: Set<Location> = Set(),
+  failed_copies: Set<Location> = Set(),
+  failed_tapes: Set<TapeId> = Set(),
   handed_off: Set<ShotId> = Set(),
   loads: List<Text> = [],
   reads: List<Text> = [],
@@ -81,7 +84,7 @@ fn Referee.begin_swap(edit self, drive: Size, swap: Swap) {
   expect swap.unload == @loaded[drive] and @is_disk_caught_up()
   if swap.unload is some(tape) { expect @offsets_wanted_from(tape).is_empty() }
   expect not @offsets_wanted_from(swap.load).is_empty()
-  if @bad_tapes.has(swap.load) { expect not @loads.has(@job.catalog.tapes[swap.load]) }
+  expect not @failed_tapes.has(swap.load)
   @heads[drive] = 0
 }
 
@@ -102,8 +105,10 @@ fn Referee.end_swap(edit self, drive: Size, tape: TapeId) {
   expect not @loaded.has(tape)
   @loads.push(@job.catalog.tapes[tape])
   if @bad_tapes.has(tape) {
+    _ = @failed_tapes.add(tape)
     @scheduler.load_failed(DriveId(drive), tape, :unloadable("snapped"))
   } else {
+    if @frail_tapes.has(tape) { _ = @bad_tapes.add(tape) }
     @loaded[drive] = tape
   }
 }
@@ -111,12 +116,12 @@ fn Referee.end_swap(edit self, drive: Size, tape: TapeId) {
 fn Referee.end_read(edit self, drive: Size, read: Read) {
   @orders[drive] = none
   @reads.push(@job.catalog.files[read.file].path)
-  is_first_try = @tried.add(read.location)
   if @bad_copies.has(read.location) {
-    expect is_first_try
+    expect @failed_copies.add(read.location)
     _ = @on_disk.swap_remove(read.file)
     @scheduler.read_failed(read, :wrong_checksum)
   } else {
+    if @frail_copies.has(read.location) { _ = @bad_copies.add(read.location) }
     if read.is_kept { _ = @whole.add(read.file) }
     @scheduler.read_succeeded(read)
   }
@@ -162,10 +167,37 @@ fn Referee.play(edit self, pick: fn(Size) -> Size) {
 
   expect @chore is some(:stop) and @orders.all(order => order is some(:stop))
   expect @on_disk.is_empty() and @scheduler.delivered == @handed_off
-  for shot in @job.shot_ids() { @check_outcome(shot) }
+  for shot in @job.shot_ids() {
+    @check_reasons(shot)
+    if @frail_copies.is_empty() and @frail_tapes.is_empty() { @check_outcome(shot) }
+  }
 }
 
-// What becomes of a shot depends only on the archive and the space, and not on the order of events.
+// A shot is delivered or blocked, and a file is lost only if its copies were all seen to fail.
+fn Referee.check_reasons(self, shot: ShotId) {
+  if @handed_off.has(shot) {
+    expect @scheduler.outcome(shot) is :delivered
+    return
+  }
+
+  outcome = @scheduler.outcome(shot)
+  expect outcome is :blocked(_)
+  :blocked(blockers) = outcome else return
+  losses = blockers.filter_map(blocker => if blocker is :lost(loss) { loss } else { none })
+  for loss in losses {
+    expect @job.shots[shot].files.any(file => @job.catalog.files[file] == loss.file)
+    for at in loss.file.copies {
+      if loss.faults[at] is :unloadable(_) {
+        expect @failed_tapes.has(at.tape)
+      } else {
+        expect @failed_copies.has(at)
+      }
+    }
+  }
+}
+
+// Unless the tapes wear out, what becomes of a shot depends only on the archive and the space, and
+// not on the order of events.
 fn Referee.check_outcome(self, shot: ShotId) {
   files = @job.shots[shot].files.map(file => @job.catalog.files[file])
   lost = files.filter(file => file.copies.all(at => @bad_copies.has(at) or @bad_tapes.has(at.tape)))
@@ -181,9 +213,7 @@ fn Referee.check_outcome(self, shot: ShotId) {
   })
 
   for file in lost {
-    expect file.copies.all(
-      at => @tried.has(at) or (@bad_tapes.has(at.tape) and @loads.has(@job.catalog.tapes[at.tape]))
-    )
+    expect file.copies.all(at => @failed_copies.has(at) or @failed_tapes.has(at.tape))
   }
 }
 
@@ -207,6 +237,40 @@ test "the rules hold for any archive, damage and order of events" (seed: u32) {
 
     referee.play(players => rng.below(players))
   }
+}
+
+test "they hold too if copies and tapes fail after they've worked once" (seed: u32) {
+  var rng = random.new(seed)
+  for _ in 0..10 {
+    job = job_of(random_sketch(edit rng, 6, 5), random_sketch(edit rng, 12, 3))
+    var referee = Referee(job, space: 4 + rng.below(6), drives: 1 + rng.below(2))
+    for file in job.catalog.files {
+      for location in file.copies {
+        if rng.below(2) == 0 { _ = referee.frail_copies.add(location) }
+        if rng.below(6) == 0 { _ = referee.frail_tapes.add(location.tape) }
+      }
+    }
+
+    referee.play(players => rng.below(players))
+  }
+}
+
+// With one drive, and room for one file of two bytes.
+fn loads_with_snapped(snapped: [Int], tapes: Str, shots: Str) -> List<Text> {
+  var referee = Referee(job_of(tapes, shots), space: 2, drives: 1)
+  referee.bad_tapes = Set.of(snapped.map(n => TapeId(n)))
+  referee.play(_ => 0)
+  referee.loads
+}
+
+test "each tape that won't load is tried once, however many later shots want it" {
+  expect loads_with_snapped([0, 1], "A: a1 a2 a3; B: a1 a2 a3", "x: a1; y: a2; z: a3") == ["A", "B"]
+}
+
+test "once a tape won't load, its shots are lined up again by their duplicates" {
+  tapes = "All: a1 b1 a2 b2 a3 b3; A: a1 a2 a3; B: b1 b2 b3"
+  shots = "u: a1; v: b1; w: a2; x: b2; y: a3; z: b3"
+  expect loads_with_snapped([0], tapes, shots) == ["All", "A", "B"]
 }
 
 test "with room for everything, each tape is loaded once and read in one pass" {
