@@ -137,11 +137,23 @@ pub fn Dispatcher.next_swap(edit self, drive: DriveId, demand: fn(TapeId) -> Siz
 // Records that the drive's last tape is back on the shelf.
 pub fn Dispatcher.unloaded(edit self, drive: DriveId) { @drives[drive].outgoing = none }
 
-// Empties a drive whose tape won't load, and returns the files that were wanted from that tape.
-pub fn Dispatcher.abandon_tape(edit self, drive: DriveId) -> List<FileId> {
-  tape = @drives[drive].tape.take() else panic("the drive was loading a tape")
+// Empties a drive whose tape won't load, and returns the requests that were queued for that tape.
+pub fn Dispatcher.abandon_tape(edit self, drive: DriveId, tape: TapeId) -> List<Request> {
+  require @drives[drive].tape == tape
+  claim every other: Request {
+    @is_queued(other) == (other.location.tape != tape and (old self).is_queued(other))
+  }
+
+  claim every other: TapeId { @wants(other) == (other != tape and (old self).wants(other)) }
+  claim every request in result {
+    request.location.tape == tape and (old self).is_queued(request)
+  }
+
+  claim every i, request in result { not result[..i].has(request) }
+
+  @drives[drive].tape = none
   queue = @requests.swap_remove(tape) else panic("a tape is loaded for its requests")
-  queue.keys().map(((_, file)) => file)
+  queue.keys().map(((offset, file)) => Request { file, location: Location { tape, offset } })
 }
 
 fn Dispatcher.has_work(self, drive: Drive) -> Bool {

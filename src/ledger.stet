@@ -57,6 +57,10 @@ pub fn Ledger.shortfall(self, files: [FileId]) -> i128 {
 pub fn Ledger.try_begin(edit self, shot: ShotId, files: [FileId]) -> Bool {
   claim result == (old @reserved + (old self).unreserved_bytes(files) <= old @capacity)
   claim if result { @begun.get(shot) == files } else { identical(self, old self) }
+  claim every file: FileId {
+    if @is_needed(file) { files.has(file) or (old self).is_needed(file) }
+  }
+
   claim every other: ShotId {
     other == shot or @begun.get(other) == (old @begun).get(other)
   }
@@ -68,6 +72,10 @@ pub fn Ledger.try_begin(edit self, shot: ShotId, files: [FileId]) -> Bool {
     invariant every id, reservation in @reservations { @sizes.get(id) == reservation.size }
     invariant every id: FileId {
       if (old @reservations).has(id) { @reservations.has(id) }
+    }
+
+    invariant every id, reservation in @reservations {
+      reservation.needed_by.is_empty() or files.has(id) or (old self).is_needed(id)
     }
 
     invariant are_held(@reservations, files[..at], shot)
@@ -88,6 +96,10 @@ pub fn Ledger.try_begin(edit self, shot: ShotId, files: [FileId]) -> Bool {
 // Ends a shot that's delivered or given up. Its files keep their space until they're released.
 pub fn Ledger.end(edit self, shot: ShotId) {
   claim not @begun.has(shot)
+  claim every file: FileId {
+    if @is_needed(file) { (old self).is_needed(file) }
+  }
+
   claim every other: ShotId {
     other == shot or @begun.get(other) == (old @begun).get(other)
   }
@@ -97,6 +109,9 @@ pub fn Ledger.end(edit self, shot: ShotId) {
     invariant @reserved == @reservations.values().sum(reservation => reservation.size)
     invariant every id, reservation in @reservations { @sizes.get(id) == reservation.size }
     invariant every other, its_files in @begun { are_held(@reservations, its_files, other) }
+    invariant every id, reservation in @reservations {
+      reservation.needed_by.is_empty() or (old self).is_needed(id)
+    }
 
     _ = @reservations[file].needed_by.swap_remove(shot)
   }
@@ -104,7 +119,12 @@ pub fn Ledger.end(edit self, shot: ShotId) {
 
 // Gives back the space of a file that's leaving the disk.
 pub fn Ledger.release(edit self, file: FileId) {
-  require not @is_needed(file)
+  // A shared file stays for as long as a begun shot needs it.
+  proved require not @is_needed(file)
+  claim every other: FileId {
+    if @is_needed(other) { (old self).is_needed(other) }
+  }
+
   claim identical(@begun, old @begun) and not @reservations.has(file)
 
   reservation = @reservations.swap_remove(file) else panic("only a reserved file is released")

@@ -2,7 +2,7 @@
 // and tell it what happened. It never waits, and touches no tape or disk itself.
 //
 // A task that's told to wait has changed nothing by asking, so it needn't wake the others.
-import sorted { SortedSet }
+import sorted { SortedMap }
 import ./catalog { FileId, Location, TapeId }
 import ./copies { Fault, Faults, Loss }
 import ./dispatcher { Dispatcher, DriveId, Request, Swap }
@@ -29,6 +29,8 @@ type Progress {
   awaited_by: List<ShotId> = [],  // the begun shots that are waiting for it
 }
 
+fn Progress.spare_key(self, file: FileId) -> (Size, FileId) { (@turns_left, file) }
+
 pub type Scheduler {
   job: Frozen<Job>,
   ledger: Ledger,
@@ -41,10 +43,47 @@ pub type Scheduler {
   settled: Deque<ShotId> = Deque(),     // begun shots whose files are all staged or lost
   handing_off: ShotId? = none,
   // The staged files that no begun shot needs, by `turns_left`. Keeping them saves swaps.
-  spare: SortedSet<(Size, FileId)> = SortedSet.new(),
+  spare: SortedMap<(Size, FileId), ()> = SortedMap.new(),
   is_disk_busy: Bool = true,  // whether a chore may be under way or due
   delivered: Set<ShotId> = Set(),
   tape_loads: Size = 0,
+}
+  // A file is queued at one copy at most, and a tape that won't load has no queue.
+  claim every request: Request {
+    if @dispatcher.is_queued(request) {
+      state_of(@files, request.file) is :queued(location) and location == request.location
+    }
+  }
+
+  claim every tape, _ in @unloadable { not @dispatcher.wants(tape) }
+
+  // A spare file is staged, and no begun shot needs it.
+  claim @spare.is_valid()
+  claim every entry in @spare.entries() { is_staged_for(@files, entry.key.1, entry.key.0) }
+  claim every entry in @spare.entries() { not @ledger.is_needed(entry.key.1) }
+  claim every method {
+    every tape, _ in old @unloadable { @unloadable.has(tape) }
+  }
+
+spec fn state_of(files: Map<FileId, Progress>, file: FileId) -> FileState {
+  files.get(file)?.state else :on_tape
+}
+
+spec fn is_staged_for(files: Map<FileId, Progress>, file: FileId, turns: Size) -> Bool {
+  files.get(file) is some(progress) and progress.state is :staged and progress.turns_left == turns
+}
+
+spec fn Scheduler.is_spare(self, file: FileId) -> Bool {
+  state_of(@files, file) is :staged and not @ledger.is_needed(file)
+}
+
+// Whether the file is neither staged nor lost, and no drive is going to read it.
+spec fn Scheduler.lacks_a_copy(self, file: FileId) -> Bool {
+  match state_of(@files, file) {
+    :on_tape | :reading(_) => true
+    :queued(location) => @unloadable.has(location.tape)
+    :staged | :lost(_) => false
+  }
 }
 
 pub fn Scheduler.new(
@@ -64,6 +103,16 @@ pub fn Scheduler.new(
 
 // Returns none if the drive has to wait for something to change.
 pub fn Scheduler.next_order(edit self, drive: DriveId) -> Order? {
+  // A drive reads in tape order. It turns back or swaps only when the disk has caught up.
+  claim if result is some(:read(Read { location, .. })) {
+    head = (old @dispatcher).head_of(drive)
+    (old @dispatcher).is_next_on_tape(location, head)
+      and (location.offset >= head or not @is_disk_busy)
+      and @dispatcher.tape_in(drive) == location.tape
+  }
+
+  claim if result is some(:swap(swap)) { not @is_disk_busy and not @unloadable.has(swap.load) }
+
   if @is_finished() { return :stop }
 
   // Chores free space for more shots, which may want this very tape. So until they're done, a drive
@@ -86,10 +135,19 @@ pub fn Scheduler.unloaded(edit self, drive: DriveId) { @dispatcher.unloaded(driv
 
 // A tape that won't load isn't tried again. Each of its copies fails when its turn comes.
 pub fn Scheduler.load_failed(edit self, drive: DriveId, tape: TapeId, fault: Fault) {
+  claim @unloadable.has(tape)
+
   @unloadable[tape] = fault
   @lineup.set_active(tape, false)
   @lineup.avoid(@job, tape)
-  for file in @dispatcher.abandon_tape(drive) { @try_next_copy(file) }
+  requests = @dispatcher.abandon_tape(drive, tape)
+  for at, request in requests {
+    invariant @unloadable.has(tape)
+    invariant every other, _ in old @unloadable { @unloadable.has(other) }
+    invariant every left in requests[at..] { @lacks_a_copy(left.file) }
+
+    @try_next_copy(request.file)
+  }
 }
 
 pub fn Scheduler.read_succeeded(edit self, read: Read) {
@@ -121,7 +179,7 @@ pub fn Scheduler.next_chore(edit self) -> Chore? {
   }
 
   while @is_disk_busy {
-    if @spare.first() is some((0, file)) { return @evict([file]) }
+    if @spare.first()?.key is some((0, file)) { return @evict([file]) }
     if @lineup.first() is some(shot) and @try_turn(shot) { continue }
     match @settled.pop_front() {
       some(shot) if @is_whole(shot) => {
@@ -187,18 +245,29 @@ fn Scheduler.is_whole(self, shot: ShotId) -> Bool {
 // to be blocked takes no space. Its files are only read to find out what else it lacks.
 fn Scheduler.try_turn(edit self, shot: ShotId) -> Bool {
   files = copy @job.shots[shot].files
-  if @blockers(shot).is_empty() {
-    if not @ledger.try_begin(shot, files) { return false }
-    @gather(shot, files.filter(file => @files[file].state is not :staged))
-  } else {
-    for file in files.filter(each => not @files[each].has_been_read) { @request(file) }
-  }
+  is_blocked = not @blockers(shot).is_empty()
+  if not is_blocked and not @ledger.try_begin(shot, files) { return false }
 
   @lineup.remove(shot)
-  for file in files {
-    was_spare = @spare.remove(@spare_key(file))
-    @files[file].turns_left -= 1
-    if was_spare and not @ledger.is_needed(file) { _ = @spare.add(@spare_key(file)) }
+  for at, file in files {
+    invariant @spare.is_valid()
+    invariant every entry in @spare.entries() { is_staged_for(@files, entry.key.1, entry.key.0) }
+    invariant every entry in @spare.entries() {
+      files[at..].has(entry.key.1) or not @ledger.is_needed(entry.key.1)
+    }
+
+    invariant every id: FileId { identical(state_of(@files, id), state_of(old @files, id)) }
+
+    edit progress = @files[file]
+    was_spare = @spare.remove(progress.spare_key(file)) is not none
+    progress.turns_left -= 1
+    if was_spare and not @ledger.is_needed(file) { _ = @spare.put(progress.spare_key(file), ()) }
+  }
+
+  if is_blocked {
+    for file in files.filter(each => not @files[each].has_been_read) { @request(file) }
+  } else {
+    @gather(shot, files.filter(file => @files[file].state is not :staged))
   }
 
   true
@@ -220,6 +289,11 @@ fn Scheduler.request(edit self, file: FileId) {
 }
 
 fn Scheduler.try_next_copy(edit self, file: FileId) {
+  proved require @lacks_a_copy(file)
+  claim every other: FileId {
+    other == file or identical(state_of(@files, other), state_of(old @files, other))
+  }
+
   loop {
     match copies.choose(@job.catalog.files[file], @files[file].faults, at => @cost_of(at.tape)) {
       :lost(loss) => return @close_request(file, :lost(Box.of(loss)))
@@ -240,6 +314,8 @@ fn Scheduler.cost_of(self, tape: TapeId) -> Int {
 }
 
 fn Scheduler.close_request(edit self, file: FileId, take state: FileState) {
+  proved require @lacks_a_copy(file)
+
   @files[file].state = state
   @open_requests -= 1
   for shot in replace(edit @files[file].awaited_by, []) {
@@ -258,21 +334,24 @@ fn Scheduler.end(edit self, shot: ShotId) {
   for file in @job.shots[shot].files {
     if @ledger.is_needed(file) { continue }
     if @files[file].state is :staged {
-      _ = @spare.add(@spare_key(file))
+      _ = @spare.put(@files[file].spare_key(file), ())
     } else {
       @ledger.release(file)
     }
   }
 }
 
-fn Scheduler.spare_key(self, file: FileId) -> (Size, FileId) { (@files[file].turns_left, file) }
-
 // The least wanted spare files whose space would let the next shot begin, if there are enough.
 fn Scheduler.spares_in_the_way(self) -> List<FileId>? {
+  claim if result is some(chosen) {
+    every file in chosen { @is_spare(file) }
+  }
+
   files = @job.shots[try @lineup.first()].files
   its_own = Set.of(files)
   var shortfall = @ledger.shortfall(files), chosen = List<FileId>()
-  for (_, file) in @spare.iter() {
+  for entry in @spare.iter() {
+    (_, file) = entry.key
     if its_own.has(file) { continue }
     chosen.push(file)
     shortfall -= @job.catalog.files[file].size
@@ -283,9 +362,15 @@ fn Scheduler.spares_in_the_way(self) -> List<FileId>? {
 }
 
 fn Scheduler.evict(edit self, files: [FileId]) -> Chore {
+  proved require every file in files { @is_spare(file) }
+
   for file in files {
+    invariant every each in files {
+      state_of(@files, each) is :staged | :on_tape and not @ledger.is_needed(each)
+    }
+
     @ledger.release(file)
-    _ = @spare.remove(@spare_key(file))
+    _ = @spare.remove(@files[file].spare_key(file))
     @files[file].state = :on_tape
   }
 
