@@ -8,9 +8,9 @@ type Reservations = Map<FileId, Reservation>
 pub type Ledger {
   pub readonly capacity: Size,
   pub readonly reserved: Size = 0,
-  sizes: SideTable<FileId, Size>,
+  pub readonly sizes: SideTable<FileId, Size>,
   reservations: Reservations = Map(),
-  begun: Map<ShotId, List<FileId>> = Map(),
+  pub readonly begun: Map<ShotId, List<FileId>> = Map(),
 }
   // Each reservation is for its file's full size, and together they fit in the disk.
   claim every file, reservation in @reservations { @sizes.get(file) == reservation.size }
@@ -24,6 +24,8 @@ spec fn are_held(reservations: Reservations, files: [FileId], shot: ShotId) -> B
     reservations.get(file) is some(held) and held.needed_by.has(shot)
   }
 }
+
+pub spec fn Ledger.has_space_for(self, file: FileId) -> Bool { @reservations.has(file) }
 
 spec fn Ledger.unreserved_bytes(self, files: [FileId]) -> Int {
   files.sum(file => if @reservations.has(file) { 0 } else { @sizes.get(file) else 0 })
@@ -55,6 +57,11 @@ pub fn Ledger.shortfall(self, files: [FileId]) -> i128 {
 
 // Begins the shot and reserves space for the files that have none, if all of them fit.
 pub fn Ledger.try_begin(edit self, shot: ShotId, files: [FileId]) -> Bool {
+  require not @begun.has(shot)
+  claim every file: FileId {
+    if (old self).has_space_for(file) { @has_space_for(file) }
+  }
+
   claim result == (old @reserved + (old self).unreserved_bytes(files) <= old @capacity)
   claim if result { @begun.get(shot) == files } else { identical(self, old self) }
   claim every file: FileId {
@@ -96,6 +103,7 @@ pub fn Ledger.try_begin(edit self, shot: ShotId, files: [FileId]) -> Bool {
 // Ends a shot that's delivered or given up. Its files keep their space until they're released.
 pub fn Ledger.end(edit self, shot: ShotId) {
   claim not @begun.has(shot)
+  claim every file: FileId { @has_space_for(file) == (old self).has_space_for(file) }
   claim every file: FileId {
     if @is_needed(file) { (old self).is_needed(file) }
   }
@@ -126,6 +134,9 @@ pub fn Ledger.release(edit self, file: FileId) {
   }
 
   claim identical(@begun, old @begun) and not @reservations.has(file)
+  claim every other: FileId {
+    other == file or @has_space_for(other) == (old self).has_space_for(other)
+  }
 
   reservation = @reservations.swap_remove(file) else panic("only a reserved file is released")
   @reserved -= reservation.size

@@ -39,8 +39,8 @@ pub type Scheduler {
   files: Map<FileId, Progress>,
   open_requests: Size = 0,  // how many files are :queued or :reading
   unloadable: Map<TapeId, Fault> = Map(),
-  awaiting: Map<ShotId, Size> = Map(),  // how many files each begun shot is waiting for
-  settled: Deque<ShotId> = Deque(),     // begun shots whose files are all staged or lost
+  awaiting: Map<ShotId, Set<FileId>> = Map(),  // the files that each begun shot is waiting for
+  settled: Deque<ShotId> = Deque(),            // begun shots whose files are all staged or lost
   handing_off: ShotId? = none,
   // The staged files that no begun shot needs, by `turns_left`. Keeping them saves swaps.
   spare: SortedMap<(Size, FileId), ()> = SortedMap.new(),
@@ -48,6 +48,38 @@ pub type Scheduler {
   delivered: Set<ShotId> = Set(),
   tape_loads: Size = 0,
 }
+  // A file has its full size reserved from when it starts to be read onto the disk until it leaves.
+  claim every file: FileId {
+    if takes_space(state_of(@files, file)) { @ledger.has_space_for(file) }
+  }
+
+  claim @ledger.sizes.items == @job.catalog.files.map(file => file.size)
+  // A shot is begun with all the files on its list.
+  claim every shot, files in @ledger.begun {
+    @job.shots.get(Int(shot)) is some(listed)
+      and listed.files == files
+      and listed.uncataloged.is_empty()
+  }
+
+  // It's waiting until each of them is staged or lost, and then it's settled, once.
+  claim every shot, missing in @awaiting {
+    @ledger.begun.get(shot) is some(files)
+      and every file in files { missing.has(file) or is_settled(state_of(@files, file)) }
+  }
+
+  claim every shot in @settled {
+    is_ready_to_end(@ledger, @files, shot) and not @awaiting.has(shot)
+  }
+  claim every i, shot in @settled {
+    every j, other in @settled { i == j or shot != other }
+  }
+
+  claim if @handing_off is some(shot) {
+    is_ready_to_end(@ledger, @files, shot)
+      and not @awaiting.has(shot)
+      and every other in @settled { other != shot }
+  }
+
   // A file is queued at one copy at most, and a tape that won't load has no queue.
   claim every request: Request {
     if @dispatcher.is_queued(request) {
@@ -67,6 +99,22 @@ pub type Scheduler {
 
 spec fn state_of(files: Map<FileId, Progress>, file: FileId) -> FileState {
   files.get(file)?.state else :on_tape
+}
+
+spec fn takes_space(state: FileState) -> Bool {
+  state is :staged | :reading(Read { is_kept: true, .. })
+}
+
+spec fn is_settled(state: FileState) -> Bool { state is :staged | :lost(_) }
+
+spec fn is_ready_to_end(ledger: Ledger, files: Map<FileId, Progress>, shot: ShotId) -> Bool {
+  ledger.begun.get(shot) is some(needed)
+    and every file in needed { is_settled(state_of(files, file)) }
+}
+
+// Whether the shot is in none of the queues that a begun shot goes through.
+spec fn Scheduler.is_unqueued(self, shot: ShotId) -> Bool {
+  not @awaiting.has(shot) and @handing_off != shot and every other in @settled { other != shot }
 }
 
 spec fn is_staged_for(files: Map<FileId, Progress>, file: FileId, turns: Size) -> Bool {
@@ -109,6 +157,11 @@ pub fn Scheduler.next_order(edit self, drive: DriveId) -> Order? {
     (old @dispatcher).is_next_on_tape(location, head)
       and (location.offset >= head or not @is_disk_busy)
       and @dispatcher.tape_in(drive) == location.tape
+  }
+
+  // A file is read onto the disk only if it has space there.
+  claim if result is some(:read(read)) {
+    @is_under_way(read) and if read.is_kept { @ledger.has_space_for(read.file) }
   }
 
   claim if result is some(:swap(swap)) { not @is_disk_busy and not @unloadable.has(swap.load) }
@@ -159,7 +212,8 @@ pub fn Scheduler.read_succeeded(edit self, read: Read) {
   } else if @ledger.is_needed(read.file) {
     @try_next_copy(read.file)  // A shot that needs it was begun during the read.
   } else {
-    @close_request(read.file, :on_tape)
+    @files[read.file].state = :on_tape
+    @open_requests -= 1
   }
 }
 
@@ -274,8 +328,12 @@ fn Scheduler.try_turn(edit self, shot: ShotId) -> Bool {
 }
 
 fn Scheduler.gather(edit self, shot: ShotId, missing: [FileId]) {
+  proved require @is_unqueued(shot)
+  proved require @ledger.begun.get(shot) is some(files)
+    and every file in files { missing.has(file) or is_settled(state_of(@files, file)) }
+
   if missing.is_empty() { return @settled.push_back(shot) }
-  @awaiting[shot] = missing.size
+  @awaiting[shot] = Set.of(missing)
   for file in missing {
     @files[file].awaited_by.push(shot)
     @request(file)
@@ -314,13 +372,14 @@ fn Scheduler.cost_of(self, tape: TapeId) -> Int {
 }
 
 fn Scheduler.close_request(edit self, file: FileId, take state: FileState) {
-  proved require @lacks_a_copy(file)
+  proved require @lacks_a_copy(file) and is_settled(state)
+  proved require if state is :staged { @ledger.has_space_for(file) }
 
   @files[file].state = state
   @open_requests -= 1
   for shot in replace(edit @files[file].awaited_by, []) {
-    @awaiting[shot] -= 1
-    if @awaiting[shot] == 0 {
+    _ = @awaiting[shot].swap_remove(file)
+    if @awaiting[shot].is_empty() {
       _ = @awaiting.swap_remove(shot)
       @settled.push_back(shot)
       @is_disk_busy = true
@@ -330,6 +389,12 @@ fn Scheduler.close_request(edit self, file: FileId, take state: FileState) {
 
 // Ends a shot that's delivered or given up.
 fn Scheduler.end(edit self, shot: ShotId) {
+  proved require @is_unqueued(shot) and is_ready_to_end(@ledger, @files, shot)
+
+  // A shot is given up only if it has lost a file.
+  proved require @delivered.has(shot)
+    or any file in @ledger.begun[shot] { state_of(@files, file) is :lost(_) }
+
   @ledger.end(shot)
   for file in @job.shots[shot].files {
     if @ledger.is_needed(file) { continue }
