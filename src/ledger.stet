@@ -133,6 +133,7 @@ pub fn Ledger.release(edit self, file: FileId) {
     if @is_needed(other) { (old self).is_needed(other) }
   }
 
+  claim @reserved + (@sizes.get(file) else 0) == old @reserved
   claim identical(@begun, old @begun) and not @reservations.has(file)
   claim every other: FileId {
     other == file or @has_space_for(other) == (old self).has_space_for(other)

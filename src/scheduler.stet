@@ -93,6 +93,9 @@ pub type Scheduler {
   claim @spare.is_valid()
   claim every entry in @spare.entries() { is_staged_for(@files, entry.key.1, entry.key.0) }
   claim every entry in @spare.entries() { not @ledger.is_needed(entry.key.1) }
+
+  // The drives can't reserve or free space, so none changes hands while a chore is under way.
+  claim every pub method except [next_chore] { identical(@ledger, old @ledger) }
   claim every method {
     every tape, _ in old @unloadable { @unloadable.has(tape) }
   }
@@ -103,6 +106,12 @@ spec fn state_of(files: Map<FileId, Progress>, file: FileId) -> FileState {
 
 spec fn takes_space(state: FileState) -> Bool {
   state is :staged | :reading(Read { is_kept: true, .. })
+}
+
+spec fn keeps_all_on_disk(files: Map<FileId, Progress>, earlier: Map<FileId, Progress>) -> Bool {
+  every file: FileId {
+    if takes_space(state_of(earlier, file)) { takes_space(state_of(files, file)) }
+  }
 }
 
 spec fn is_settled(state: FileState) -> Bool { state is :staged | :lost(_) }
@@ -227,12 +236,41 @@ pub fn Scheduler.read_failed(edit self, read: Read, fault: Fault) {
 // Returns none if there's nothing to do until something changes. The caller has to finish each
 // chore before it asks again, since that's what frees the chore's space for other shots.
 pub fn Scheduler.next_chore(edit self) -> Chore? {
+  claim if result is some(:hand_off(shot)) {
+    @handing_off == shot and every file in @ledger.begun[shot] { state_of(@files, file) is :staged }
+  }
+
+  // No file is removed that a begun shot needs, and their space hasn't gone to another shot yet.
+  claim if result is some(:remove(removed)) {
+    every _, files in @ledger.begun {
+      every file in removed { not files.has(file) }
+    }
+  }
+
+  claim if result is some(:remove(removed)) {
+    @ledger.reserved + removed.sum(file => @ledger.sizes.get(file) else 0) <= @ledger.capacity
+  }
+
+  // No file is left on the disk unaccounted for.
+  claim every file: FileId {
+    if takes_space(state_of(old @files, file)) and not takes_space(state_of(@files, file)) {
+      result is some(:remove(removed)) and removed.has(file)
+    }
+  }
+
+  // A shot counts as delivered only once it has been handed off.
+  claim every shot: ShotId {
+    @delivered.has(shot) == ((old @delivered).has(shot) or old @handing_off == shot)
+  }
+
   if @handing_off.take() is some(shot) {
     _ = @delivered.add(shot)
     @end(shot)
   }
 
   while @is_disk_busy {
+    invariant keeps_all_on_disk(@files, old @files)
+
     if @spare.first()?.key is some((0, file)) { return @evict([file]) }
     if @lineup.first() is some(shot) and @try_turn(shot) { continue }
     match @settled.pop_front() {
@@ -298,6 +336,8 @@ fn Scheduler.is_whole(self, shot: ShotId) -> Bool {
 // Gives a waiting shot its turn, or returns false if it has to wait for space. A shot that's known
 // to be blocked takes no space. Its files are only read to find out what else it lacks.
 fn Scheduler.try_turn(edit self, shot: ShotId) -> Bool {
+  claim keeps_all_on_disk(@files, old @files)
+
   files = copy @job.shots[shot].files
   is_blocked = not @blockers(shot).is_empty()
   if not is_blocked and not @ledger.try_begin(shot, files) { return false }
@@ -319,7 +359,11 @@ fn Scheduler.try_turn(edit self, shot: ShotId) -> Bool {
   }
 
   if is_blocked {
-    for file in files.filter(each => not @files[each].has_been_read) { @request(file) }
+    for file in files.filter(each => not @files[each].has_been_read) {
+      invariant keeps_all_on_disk(@files, old @files)
+
+      @request(file)
+    }
   } else {
     @gather(shot, files.filter(file => @files[file].state is not :staged))
   }
@@ -332,15 +376,21 @@ fn Scheduler.gather(edit self, shot: ShotId, missing: [FileId]) {
   proved require @ledger.begun.get(shot) is some(files)
     and every file in files { missing.has(file) or is_settled(state_of(@files, file)) }
 
+  claim keeps_all_on_disk(@files, old @files)
+
   if missing.is_empty() { return @settled.push_back(shot) }
   @awaiting[shot] = Set.of(missing)
   for file in missing {
+    invariant keeps_all_on_disk(@files, old @files)
+
     @files[file].awaited_by.push(shot)
     @request(file)
   }
 }
 
 fn Scheduler.request(edit self, file: FileId) {
+  claim keeps_all_on_disk(@files, old @files)
+
   if @files[file].state is not :on_tape { return }
   @open_requests += 1
   @try_next_copy(file)
@@ -428,8 +478,16 @@ fn Scheduler.spares_in_the_way(self) -> List<FileId>? {
 
 fn Scheduler.evict(edit self, files: [FileId]) -> Chore {
   proved require every file in files { @is_spare(file) }
+  claim result is :remove(removed) and removed == files
+  claim every file in files { not @ledger.is_needed(file) }
+  claim @ledger.reserved + files.sum(file => @ledger.sizes.get(file) else 0) == old @ledger.reserved
+  claim every other: FileId {
+    files.has(other) or identical(state_of(@files, other), state_of(old @files, other))
+  }
 
-  for file in files {
+  for at, file in files {
+    invariant @ledger.reserved + files[..at].sum(each => @ledger.sizes.get(each) else 0)
+      == old @ledger.reserved
     invariant every each in files {
       state_of(@files, each) is :staged | :on_tape and not @ledger.is_needed(each)
     }
