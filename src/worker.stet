@@ -9,7 +9,7 @@ import ./job { Job, ShotId }
 import ./library { Arm, Drive, Interrupted, Library }
 import ./outbox { Found, Outbox }
 import ./report { Blocker, Outcome, Summary }
-import ./scheduler { Read, Scheduler }
+import ./scheduler { Chore, Read, Scheduler }
 import ./staging { Staging }
 
 shared port Schedule = Scheduler {
@@ -71,26 +71,61 @@ fn Worker.clean_up(self) {
 
 // The first failure stops all the tasks.
 fn Worker.run_tasks(self, drives: Size) {
+  // The staging disk is changed only as the schedule says.
+  claim never uses Staging.store except [Worker.read_copy]
+  claim never uses Staging.remove except [Worker.do_chore, Staging.store]
+  claim never uses Staging.clear
+  claim never uses Worker.read_copy except [Worker.operate]
+  claim never uses Worker.do_chore except [Worker.do_chores]
+  claim never uses Schedule.next_chore except [Worker.do_chores]
+
   _ = tasks.all(() => @do_chores(), () => tasks.each_index(drives, n => @operate(DriveId(n))))
 }
 
 fn Worker.do_chores(self) {
+  claim before Worker.do_chore(_, chore) {
+    last Schedule.next_chore returned some(given) and given == chore
+  }
+
   loop {
     :ok(chore) = changed.wait_for_item(() => Schedule.next_chore()) else fail Interrupted {}
     changed.wake_all()
+    if chore is :stop { return }
+    @do_chore(chore)
+  }
+}
+
+fn Worker.do_chore(self, chore: Chore) {
+  claim before Staging.remove(_, file) { chore is :remove(files) and files.has(file) }
+  claim if succeeds {
     match chore {
-      :hand_off(shot) => {
-        @outbox.deliver(@job.shots[shot], @job.catalog, @staging)
-        Log.line("handed off {@job.shots[shot].name}")
-      }
-      :remove(files) => for file in files { @staging.remove(file) }
-      :caught_up => {}
-      :stop => return
+      :hand_off(shot) => Outbox.deliver(shot: @job.shots[shot]) returned _
+      :remove(files) => every file in files { Staging.remove(file: file) returned _ }
+      :caught_up | :stop => true
     }
+  }
+
+  match chore {
+    :hand_off(shot) => {
+      @outbox.deliver(@job.shots[shot], @job.catalog, @staging)
+      Log.line("handed off {@job.shots[shot].name}")
+    }
+    :remove(files) => for file in files { @staging.remove(file) }
+    :caught_up | :stop => {}
   }
 }
 
 fn Worker.operate(self, id: DriveId) {
+  // A drive does only what it was last told to.
+  claim before Schedule.next_order(asker) { asker == id }
+  claim before Worker.read_copy(_, _, _, read) {
+    last Schedule.next_order returned some(:read(order)) and order == read
+  }
+
+  claim before Worker.swap_tape(_, _, by, swap) {
+    by == id and last Schedule.next_order returned some(:swap(order)) and order == swap
+  }
+
   var drive = Drive(@library)
   loop {
     :ok(order) = changed.wait_for_item(() => Schedule.next_order(id)) else fail Interrupted {}
@@ -134,8 +169,22 @@ fn Worker.swap_tape(self, edit drive: Drive, id: DriveId, swap: Swap) {
 
 fn Worker.read_copy(self, edit drive: Drive, id: DriveId, read: Read) {
   // A copy fails only if the drive found a fault in it, and never for a full disk or a Ctrl-C.
-  claim before Schedule.read_failed(_, _) { Drive.read failed Fault }
-  claim before Schedule.read_succeeded(_) { Drive.read returned _ }
+  claim before Schedule.read_failed(reported, _) { reported == read and Drive.read failed Fault }
+  claim before Schedule.read_succeeded(reported) {
+    reported == read and Drive.read returned _ and (not read.is_kept or Staging.store returned _)
+  }
+
+  claim before Drive.read(_, wanted, at, _) {
+    wanted == @job.catalog.files[read.file] and at == read.location.offset
+  }
+
+  // A file goes onto the disk only if it has space there, which it keeps until the read is
+  // reported.
+  claim before Staging.store(_, stored, _) {
+    read.is_kept
+      and stored == read.file
+      and not (Schedule.read_succeeded called or Schedule.read_failed called)
+  }
 
   file = @job.catalog.files[read.file]
   offset = read.location.offset
