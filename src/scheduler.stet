@@ -94,14 +94,35 @@ pub type Scheduler {
   claim every entry in @spare.entries() { is_staged_for(@files, entry.key.1, entry.key.0) }
   claim every entry in @spare.entries() { not @ledger.is_needed(entry.key.1) }
 
+  // A file is lost only after every cataloged copy has failed.
+  claim every file, progress in @files {
+    if progress.state is :lost(loss) {
+      @job.catalog.files.get(Int(file)) == loss.file and loss.faults == progress.faults
+    }
+  }
+
+  // A copy fails only when a drive says so, of that copy or of its tape.
+  claim every method except [read_failed] {
+    every file: FileId {
+      every at: Location {
+        if has_failed(@files, file, at) {
+          has_failed(old @files, file, at) or @unloadable.has(at.tape)
+        }
+      }
+    }
+  }
+
+  claim every method except [load_failed] { identical(@unloadable, old @unloadable) }
+
   // The drives can't reserve or free space, so none changes hands while a chore is under way.
   claim every pub method except [next_chore] { identical(@ledger, old @ledger) }
-  claim every method {
-    every tape, _ in old @unloadable { @unloadable.has(tape) }
-  }
 
 spec fn state_of(files: Map<FileId, Progress>, file: FileId) -> FileState {
   files.get(file)?.state else :on_tape
+}
+
+spec fn has_failed(files: Map<FileId, Progress>, file: FileId, location: Location) -> Bool {
+  files.get(file) is some(progress) and progress.faults.has(location)
 }
 
 spec fn takes_space(state: FileState) -> Bool {
@@ -197,15 +218,19 @@ pub fn Scheduler.unloaded(edit self, drive: DriveId) { @dispatcher.unloaded(driv
 
 // A tape that won't load isn't tried again. Each of its copies fails when its turn comes.
 pub fn Scheduler.load_failed(edit self, drive: DriveId, tape: TapeId, fault: Fault) {
-  claim @unloadable.has(tape)
+  claim every other: TapeId {
+    @unloadable.has(other) == (other == tape or (old @unloadable).has(other))
+  }
 
   @unloadable[tape] = fault
   @lineup.set_active(tape, false)
   @lineup.avoid(@job, tape)
   requests = @dispatcher.abandon_tape(drive, tape)
   for at, request in requests {
-    invariant @unloadable.has(tape)
-    invariant every other, _ in old @unloadable { @unloadable.has(other) }
+    invariant every other: TapeId {
+      @unloadable.has(other) == (other == tape or (old @unloadable).has(other))
+    }
+
     invariant every left in requests[at..] { @lacks_a_copy(left.file) }
 
     @try_next_copy(request.file)
@@ -228,6 +253,15 @@ pub fn Scheduler.read_succeeded(edit self, read: Read) {
 
 pub fn Scheduler.read_failed(edit self, read: Read, fault: Fault) {
   require @is_under_way(read)
+  claim every file: FileId {
+    every at: Location {
+      if has_failed(@files, file, at) {
+        has_failed(old @files, file, at)
+          or @unloadable.has(at.tape)
+          or (file == read.file and at == read.location)
+      }
+    }
+  }
 
   @files[read.file].faults[read.location] = fault
   @try_next_copy(read.file)
@@ -424,6 +458,9 @@ fn Scheduler.cost_of(self, tape: TapeId) -> Int {
 fn Scheduler.close_request(edit self, file: FileId, take state: FileState) {
   proved require @lacks_a_copy(file) and is_settled(state)
   proved require if state is :staged { @ledger.has_space_for(file) }
+  proved require if state is :lost(loss) {
+    @job.catalog.files.get(Int(file)) == loss.file and @files.get(file)?.faults == loss.faults
+  }
 
   @files[file].state = state
   @open_requests -= 1
