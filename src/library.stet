@@ -99,6 +99,8 @@ fn Drive.wind_to(edit self, offset: Size) {
 }
 
 fn Drive.use_arm(edit self) fails Interrupted {
+  claim if succeeds { semaphore.with_permit returned _ }
+
   semaphore.with_permit(Arm, () => @spend(arm_trip)) catch tasks.CancelReason(_) {
     fail Interrupted {}
   }

@@ -31,10 +31,30 @@ test "a file of several blocks is read whole" {
   contents = List.filled_by(2 * block_bytes + 1, n => u8(n % 251))
   Fs.write_file("tapes/Long", concat(["x", contents]))
   expect read_from("Long", 1, contents) == contents
+
+  damaged = 1 + each(0, block_bytes, 2 * block_bytes)
+  Fs.files["tapes/Long"][damaged] ^= 1
+  expect read_from("Long", 1, contents) fails Fault.wrong_checksum
 }
 
-test "running out of file handles isn't the tape's fault" {
+test "an error from the tape is a fault in the copy" {
+  if each(true, false) {
+    Disk.size.answer_next(:failed(:other))
+  } else {
+    Disk.read_at.answer_next(:failed(:other))
+  }
+
+  expect read_from("A", 2) fails Fault.read_error(_)
+}
+
+test "a tape that ends while it's being read is cut short" {
+  Disk.read_at.answer_next(:ok(0))
+  expect read_from("A", 2) fails Fault.cut_short
+}
+
+test "running out of file handles isn't the tape's fault, and nor is a canceled call" {
   expect blame_tape(io.error("tapes/A", :too_many)) fails io.Error { .. }
+  expect blame_tape(io.error("tapes/A", :canceled)) fails Interrupted {}
 }
 
 test "drives take turns with the arm, and thread their tapes at the same time" {
@@ -73,4 +93,18 @@ test "a tape that won't load needs the arm again to go back" {
 
 test "a cancel is never taken for a bad tape" {
   tasks.limit_waits(each(5s, 20s, 30s), () => { expect read_from("Z", 2) fails Interrupted {} })
+}
+
+test "a drive that's canceled while it waits for the arm keeps its tape" {
+  var drive = new_drive()
+  drive.load("A")
+  _ = tasks.all(
+    () => {
+      _ = tasks.sleep(1s)
+      tasks.limit_waits(5s, () => { expect drive.unload() fails Interrupted {} })
+    },
+    () => read_from("B", 2),
+  )
+
+  expect drive.image is not none
 }

@@ -1,4 +1,5 @@
 // These tests run the real main on a simulated machine.
+import unix { SignalKind }
 import server/scenarios { CommandResult, main_host, read_file, run_command, write_file }
 import ./sketch
 
@@ -155,14 +156,15 @@ test "a shot whose list has grown since it was delivered is listed with what els
   })
 }
 
-test "Ctrl-C reports what was done, calls nothing lost and empties the disk" with scenarios {
+test "a run that gets a signal reports, calls nothing lost and empties the disk" with scenarios {
   with_archive("A: a1 a2; B: b", "c1: a1; c2: a2 b", () => {
     process = scenarios.start_command("{command} --space 1K --speedup 1 --drives 1")
     expect process.wait_for_exit(each(30s, 40s, 50s)) is none
     expect files_in("disk").size == 1
 
-    process.signal(:int)
-    expect process.wait_for_exit(1s) == 130
+    (signal, exit_code) = each((SignalKind.int, 130), (SignalKind.term, 143), (SignalKind.hup, 129))
+    process.signal(signal)
+    expect process.wait_for_exit(1s) == exit_code
     expect process.stdout()
       == "delivered c1\nunfinished c2\n1 of 2 shots delivered, 2 tape loads, 0 failed copies\n"
     expect files_in("disk").is_empty()

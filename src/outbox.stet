@@ -42,6 +42,7 @@ pub fn Outbox.deliver(self, shot: Shot, catalog: Catalog, staging: Staging) {
       and io.Folder.sync_tree(path: partial) returned _
   }
 
+  claim before io.File.add { io.Folder.sync_tree never called }
   claim if succeeds { io.Folder.rename_new returned _ }
 
   for file in shot.files {

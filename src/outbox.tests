@@ -1,3 +1,4 @@
+import file_details
 import system { FakeDisk }
 import ./job { Job }
 import ./sketch { job_of }
@@ -51,4 +52,28 @@ test "nothing vouches for a file that isn't cataloged, even if the folder has on
   deliver_with("cel")
   Job { catalog, shots } = job_of("A: bg/sky", "c1: bg/sky cel")
   expect Outbox.open("out").look_for(shots[0], catalog) == :something_else
+}
+
+test "a link to the right bytes isn't the file" {
+  deliver_with("cel")
+  io.rename("out/c1/cel", "out/elsewhere")
+  file_details.make_symlink("../elsewhere", "out/c1/cel")
+  expect found() == :something_else
+}
+
+test "a delivered file that can't be read is trouble, and not something else" {
+  deliver_with("cel")
+  Fs.denied = ["out/c1/cel"]
+  expect found() fails io.Error { reason: :denied, .. }
+}
+
+test "a shot that's found after a kill still exists after a power cut" {
+  // This is what's left by a run that was killed before it had synced the shot's name.
+  deliver_with("cel")
+  io.rename("out/c1", "out/{partial}")
+  io.rename("out/{partial}", "out/c1", durable: false)
+
+  expect found() == :the_shot
+  Disk.restart(each(0..10))
+  expect found() == :the_shot
 }

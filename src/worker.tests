@@ -132,3 +132,26 @@ test "with little room, the real drives turn back only when the disk has caught 
     heads[call.args.drive] = read.location.offset
   }
 }
+
+test "after a read error, the file comes from its duplicate" {
+  for label in ["A", "B"] { Fs.write_file("tapes/{label}", "sky") }
+  worker = worker_for("A: sky; B: sky", "c1: sky", speedup: 1)
+  Disk.read_at.answer_next(:failed(:other))
+  summary = worker.run(3, 1)
+  expect summary.outcomes == [:delivered] and io.read_text("out/c1/sky") == "sky"
+  expect summary.totals.tape_loads == 2 and summary.totals.failed_copies == 1
+}
+
+test "trouble with the staging disk fails no copy, even if it shows only on closing a file" {
+  Fs.write_file("tapes/A", "sky")
+  worker = worker_for("A: sky", "c1: sky", speedup: 1)
+  if each(true, false) {
+    Disk.write_at.answer_next(:failed(:other))
+  } else {
+    Disk.close.answer_next(:failed(:other))
+  }
+
+  summary = worker.run(3, 1)
+  expect summary.trouble is some(message) and message.contains(".recall-staging")
+  expect summary.outcomes == [:unfinished] and summary.totals.failed_copies == 0
+}

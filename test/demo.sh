@@ -21,3 +21,11 @@ test "$code" = 1
 test "$(ls -A out | tr '\n' ' ')" = 'ep1-c01 ep1-c02 ep1-c04 '
 test "$(cat out/ep1-c02/bg/harbor.txt)" = 'The harbor at dusk, in gouache.'
 test -z "$(ls -A disk/.recall-staging)"
+
+# A report that can't be written has an exit code of its own.
+if [ -w /dev/full ]; then
+  code=0
+  "$PROGRAM" "$demo/archive" "$demo/shots.csv" --staging disk --space 100 --out out \
+    > /dev/full || code=$?
+  test "$code" = 3
+fi
