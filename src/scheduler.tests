@@ -305,3 +305,30 @@ test "a file that's kept for a later shot gives way to the next one, and is read
   referee = played("A: sky a1 a2 b1 b2 b3 c1 c2", shots, space: 7, drives: 1)
   expect referee.reads.join(" ") == "sky a1 a2 b1 b2 b3 c1 c2 sky"
 }
+
+test "no more kept files give way than have to" {
+  referee = played("A: p q bbb y z", "v: p q; w: bbb; x: p y; y: q z", space: 4, drives: 1)
+  expect referee.reads.sorted().join(" ") == "bbb p p q y z"
+}
+
+test "a kept file doesn't give way to a shot that needs it" {
+  referee = played("A: b ff ee", "x: b; y: ee b; z: ff", space: 4, drives: 1)
+  expect referee.reads.join(" ") == "b ff ee"
+}
+
+test "a file that has been read isn't read again for a blocked shot" {
+  referee = played("A: a b c", "x: a; y: b; z: a c", space: 1, drives: 1)
+  expect referee.reads.join(" ") == "a b c"
+}
+
+test "files come from the tape that has the most of them" {
+  expect played("A: s; B: b s", "x: s b", space: 9, drives: 1).loads == ["B"]
+}
+
+test "a file comes from a tape that's needed anyway, even if another is ranked higher" {
+  expect played("A: s s s; B: b s", "x: b s", space: 9, drives: 1).loads == ["B"]
+}
+
+test "a tape stays on the shelf if others supply all its files between them" {
+  expect played("A: a b c; B: b c d; C: d e", "x: b a c d e", space: 9, drives: 1).loads.size == 2
+}
