@@ -35,6 +35,15 @@ test "sizes and offsets are counts of bytes" {
   expect mistake_in("sky,5,{sum},A,{number}").contains("offset")
 }
 
+test "a row that isn't CSV is a mistake, and not the end of the catalog" {
+  expect mistake_in("sky,5,{sum},A,0\n\"sea,5,{sum},A,5\n").contains("line 3")
+}
+
+test "a name is no longer than a file system allows" {
+  expect mistake_in("bg/{"a".repeat(255)},5,{sum},A,0") == "no mistake"
+  expect mistake_in("bg/{"a".repeat(256)},5,{sum},A,0").contains("must be a relative path")
+}
+
 expect mistake_in("背景/空 1.tga,0,{sum},A,0") == "no mistake"
 expect mistake_in("sky,5,abcd,A,0") == "line 2: sha256 must be 64 hex digits"
 expect parse("") fails Mistake { message: "line 1: there's no column called file" }

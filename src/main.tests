@@ -100,9 +100,16 @@ test "a run that can't start says why, and changes nothing" with scenarios {
       stderr: "recall: shots.csv: line 1: there's no column called file\n",
     }
 
+    write_file("archive/catalog.csv", "\"file")
+    broken = run_command("{command} --space 1")
+    expect broken.exit_code == 2 and broken.stderr.starts_with("recall: archive/catalog.csv: ")
+
     expect not main_host().edit_disk(disk => disk.is_folder("out") or disk.is_folder("disk"))
   })
 }
+
+expect ["1KB", "500MB", "2GB", "2GiB"].map(size => Space.read(size)?.bytes else 0)
+  == [1000, 500_000_000, 2_000_000_000, 2 << 30]
 
 test "an empty shot list loads no tape" with scenarios {
   with_archive("A: a", "", () => {
