@@ -24,10 +24,14 @@ pub type Dispatcher {
   claim every _, queue in @requests { queue.is_valid() and queue.size > 0 }
   // No two drives are given the same tape.
   claim every i, drive in @drives {
-    every j, other in @drives {
-      every tape: TapeId { i == j or not (drive.holds(tape) and other.holds(tape)) }
-    }
+    every j, other in @drives { i == j or not share_a_tape(drive, other) }
   }
+
+// This is kept apart from `Drive.holds`, so that a slip there can't change the claim too.
+spec fn share_a_tape(a: Drive, b: Drive) -> Bool {
+  (a.tape is not none and (a.tape == b.tape or a.tape == b.outgoing))
+    or (a.outgoing is not none and (a.outgoing == b.tape or a.outgoing == b.outgoing))
+}
 
 pub spec fn Dispatcher.is_queued(self, request: Request) -> Bool {
   @requests.get(request.location.tape) is some(queue)

@@ -54,6 +54,7 @@ pub type Scheduler {
   }
 
   claim @ledger.sizes.items == @job.catalog.files.map(file => file.size)
+
   // A shot is begun with all the files on its list.
   claim every shot, files in @ledger.begun {
     @job.shots.get(Int(shot)) is some(listed)
@@ -70,6 +71,7 @@ pub type Scheduler {
   claim every shot in @settled {
     is_ready_to_end(@ledger, @files, shot) and not @awaiting.has(shot)
   }
+
   claim every i, shot in @settled {
     every j, other in @settled { i == j or shot != other }
   }
@@ -116,6 +118,10 @@ pub type Scheduler {
 
   // The drives can't reserve or free space, so none changes hands while a chore is under way.
   claim every pub method except [next_chore] { identical(@ledger, old @ledger) }
+  claim every method { @ledger.capacity == old @ledger.capacity }
+
+  // A file leaves the disk only by a chore, or when its read fails.
+  claim every pub method except [next_chore, read_failed] { keeps_all_on_disk(@files, old @files) }
 
 spec fn state_of(files: Map<FileId, Progress>, file: FileId) -> FileState {
   files.get(file)?.state else :on_tape
@@ -170,6 +176,8 @@ pub fn Scheduler.new(
   space: Size,
   drives: Size,
 ) -> Scheduler {
+  claim result.ledger.capacity == space
+
   var files = Map<FileId, Progress>()
   for shot in shots {
     for file in job.shots[shot].files { files.get_or_insert(file, Progress {}).turns_left += 1 }
@@ -231,6 +239,7 @@ pub fn Scheduler.load_failed(edit self, drive: DriveId, tape: TapeId, fault: Fau
       @unloadable.has(other) == (other == tape or (old @unloadable).has(other))
     }
 
+    invariant keeps_all_on_disk(@files, old @files)
     invariant every left in requests[at..] { @lacks_a_copy(left.file) }
 
     @try_next_copy(request.file)
@@ -291,6 +300,8 @@ pub fn Scheduler.next_chore(edit self) -> Chore? {
       result is some(:remove(removed)) and removed.has(file)
     }
   }
+
+  claim never uses Ledger.end except [Scheduler.end]
 
   // A shot counts as delivered only once it has been handed off.
   claim every shot: ShotId {
