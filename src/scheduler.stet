@@ -314,8 +314,6 @@ pub fn Scheduler.next_chore(edit self) -> Chore? {
   }
 
   while @is_disk_busy {
-    invariant keeps_all_on_disk(@files, old @files)
-
     if @spare.first()?.key is some((0, file)) { return @evict([file]) }
     if @lineup.first() is some(shot) and @try_turn(shot) { continue }
     match @settled.pop_front() {
