@@ -34,7 +34,8 @@
 - An archive with no tapes/ folder is refused, so that one that isn't mounted doesn't look lost.
 - A file that isn't in the catalog blocks its shots, and is listed as not cataloged, not as lost.
 - A shared file that only later shots need is kept until its space is wanted, and may be read twice.
-- A drive starts another pass over its tape if shots that were begun later want files behind its head.
+- A drive starts another pass over its tape if shots that were begun later want files behind its head,
+  or a duplicate that it needs is there. It waits until the staging disk has no chores left.
 - `--space` counts the files' bytes, and not the file system's overhead or the output folder. KB, MB
   and GB are powers of 1,000.
 - A shot whose name is taken in the output folder is never overwritten. It counts as delivered if all

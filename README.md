@@ -40,25 +40,46 @@ that are already delivered are checked and skipped.
 ## How sure it is
 
 **Proved**
-- In the staging disk's accounts, every file of a begun shot has its full size reserved for as long
-  as that shot is begun, and the reservations never exceed the space. A shot is refused space only if
-  it doesn't fit. That the files on the disk follow those accounts is only tested.
-- A file can be listed as lost only with a failure on record for each of its cataloged copies. The
-  worker reports a failed read or load only if the drive found a fault. That the drive tells a fault
-  from a full disk or a Ctrl-C, and that the failure is put down to the right copy, is only tested.
-- No two drives are assigned the same tape, and none is told to give up a tape that has reads queued.
+
+The proofs are about the schedule's records, and about which calls the tasks make. What those calls
+do to a tape or a disk is only tested.
+
+- *Space.* A shot is begun only with the full size of each of its files reserved, and the
+  reservations never exceed the space. A file is read onto the staging disk only if it has space
+  reserved, and keeps that until the read fails or the file is to be removed. It's only tested that a
+  drive writes no more than the file's size, that a failed read leaves nothing behind, and that a
+  removal is finished before its space is used again.
+- *Shared files.* While the tasks run, a staged file is removed only if no begun shot needs it. A shot
+  stays begun until it's delivered, or is given up because one of its files is lost. A run that stops
+  early empties the staging disk.
+- *Lost files.* A file is recorded as lost only after each of its cataloged copies has failed, and a
+  copy fails only if a drive found a fault in reading that copy or in loading its tape. A tape that
+  won't load isn't ordered again. That a drive tells a fault from a full disk or a Ctrl-C is only
+  tested.
+- *Whole shots.* A shot is handed off only when all its files are staged. A folder gets a shot's name,
+  or counts as already delivered, only if every file on the list is cataloged and has passed its
+  check there. The check itself, of size and SHA-256, is only tested.
+- *Drives.* No two drives are assigned the same tape. A tape enters or leaves a drive only after a
+  turn with the arm, and is reported back on the shelf only once it's unloaded. That the arm serves
+  one drive at a time is only tested.
+- *Tape order.* A drive is always sent to the nearest wanted file ahead. It turns back only when
+  there's none, and then to the first one on the tape. It isn't told to give up a tape that has reads
+  queued. It turns back or swaps only while the staging disk is marked as having no chores left.
+  Keeping that mark right is only tested.
 
 **Checked on every run**
 - Each copy's SHA-256 is checked as it's read. A shot is read back and checked again, and synced,
   before its folder gets the shot's name.
-- A file's space is given back only after a check that no begun shot needs it. The first proof relies
-  on this check.
+- A drive reports only a read or a load that it was given, and a shot that's begun isn't begun again.
+  The proofs rely on these checks, which would end the run.
 
 **Only tested**
 - Every shot that can be restored is delivered, each of the others is listed with all that blocks it,
-  and the run ends. That's tried on random archives, damage and orders of events.
-- Reads are in tape order, the arm serves one drive at a time, and swaps are few. The order of shots
-  is a heuristic, and doesn't promise the fewest.
+  and the run ends. That's tried on random archives, damage and orders of events. A shot whose name
+  is taken may have a lost file that isn't listed (see NOTES.md).
+- The real tasks keep within the space, share the arm and read in tape order, on random archives and a
+  simulated disk.
+- Swaps are few. The order of shots is a heuristic, and doesn't promise the fewest.
 - A kill, a power cut or a failing disk leaves no shot half delivered, and the next run finishes.
 - Reading the two CSV files, and writing the report.
 
