@@ -32,6 +32,10 @@ pub fn Staging.remove(self, file: FileId) { @folder.remove(name_of(file), durabl
 
 pub fn Staging.clear(self) {
   for name in @folder.list_names() { @folder.remove(name, durable: false) }
+  @sync()
 }
+
+// Keeps a power cut from bringing back the files that have been removed.
+pub fn Staging.sync(self) { @folder.sync() }
 
 fn name_of(file: FileId) -> Text { "{Int(file)}" }

@@ -80,6 +80,7 @@ fn Worker.run_tasks(self, drives: Size) {
   claim never uses Schedule.next_chore except [Worker.do_chores]
 
   _ = tasks.all(() => @do_chores(), () => tasks.each_index(drives, n => @operate(DriveId(n))))
+  @staging.sync()
 }
 
 fn Worker.do_chores(self) {

@@ -155,3 +155,14 @@ test "trouble with the staging disk fails no copy, even if it shows only on clos
   expect summary.trouble is some(message) and message.contains(".recall-staging")
   expect summary.outcomes == [:unfinished] and summary.totals.failed_copies == 0
 }
+
+test "a power cut after a run brings back no staged file, however the run ended" {
+  Fs.write_file("tapes/A", "skycel")
+  worker = worker_for("A: sky cel", "c1: sky cel", speedup: 1)
+  is_name_taken_meanwhile = each(false, true)
+  if is_name_taken_meanwhile { io.save("out/c1", "someone's") }
+  expect (worker.run(6, 1).trouble is not none) == is_name_taken_meanwhile
+
+  Disk.restart(each(0..20))
+  expect Fs.files.keys().all(path => not path.starts_with("disk/"))
+}
