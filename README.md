@@ -50,8 +50,9 @@ do to a tape or a disk is only tested.
   drive writes no more than the file's size, that a failed read leaves nothing behind, and that a
   removal is finished before its space is used again.
 - *Shared files.* While the tasks run, a staged file is removed only if no begun shot needs it. A shot
-  stays begun until it's delivered, or is given up because one of its files is lost. A run that stops
-  early empties the staging disk.
+  stays begun until it's delivered, or is given up because one of its files is lost. That a hand-off
+  has finished before the shot counts as delivered is only tested, as is emptying the disk when a run
+  stops early.
 - *Lost files.* A file is recorded as lost only after each of its cataloged copies has failed, and a
   copy fails only if a drive found a fault in reading that copy or in loading its tape. A tape that
   won't load isn't ordered again. That a drive tells a fault from a full disk or a Ctrl-C is only
