@@ -1,3 +1,4 @@
+import file_details
 import system { FakeDisk }
 import ./copies { Fault }
 
@@ -28,4 +29,11 @@ test "a second run is refused before it clears the first one's files" {
   staging.store(FileId(7), target => target.add("sky"))
   expect Staging.open("disk") fails io.Error { reason: :busy, .. }
   expect staging.read(FileId(7)).read_all() == "sky".bytes
+}
+
+test "a link in place of the worker's folder is refused, and what it leads to is left alone" {
+  Fs.write_file("disk/art/sky", "someone's")
+  file_details.make_symlink("art", "disk/.recall-staging")
+  expect Staging.open("disk") fails io.Error { reason: :link, .. }
+  expect io.read_text("disk/art/sky") == "someone's"
 }
