@@ -2,12 +2,18 @@
 import io
 import ./catalog { FileId }
 
+const own_folder = ".recall-staging"
+
 pub type Staging { folder: io.Folder, _lock: io.Lock }
 
 // Fails with :busy if another run has this disk. Whatever a killed run left behind is removed,
 // since it would take up space that nothing has reserved.
 pub fn Staging.open(disk: Path) -> Staging {
-  folder = io.Folder.open_or_create("{disk}/.recall-staging")
+  // Opening it by its whole path would follow a link, and clear someone else's folder.
+  top = io.Folder.open_or_create(disk)
+  top.make_folders(own_folder)
+  folder = top.subfolder(own_folder)
+
   staging = Staging { _lock: folder.lock(wait: 0s), folder }
   staging.clear()
   staging
