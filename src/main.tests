@@ -1,4 +1,5 @@
 // These tests run the real main on a simulated machine.
+import sim
 import unix { SignalKind }
 import server/scenarios { CommandResult, main_host, read_file, run_command, write_file }
 import ./sketch
@@ -175,6 +176,26 @@ test "a run that gets a signal reports, calls nothing lost and empties the disk"
     expect process.stdout()
       == "delivered c1\nunfinished c2\n1 of 2 shots delivered, 2 tape loads, 0 failed copies\n"
     expect files_in("disk").is_empty()
+  })
+}
+
+test "whenever a signal comes, the report lists as delivered just the shots that are"
+    with scenarios {
+  with_archive("A: a b", "c1: a; c2: b", () => {
+    process = scenarios.start_command("{command} --space 1")
+    operation = each(1..=160)
+    (_, sent) = sim.pause_at_file_operation(
+      operation,
+      1s,
+      () => process.wait_for_exit(1m),
+      _ => process.signal(:int),
+    )
+
+    if operation == 160 { expect sent is none }  // So no operation was left out.
+    for (shot, file) in [("c1", "a"), ("c2", "b")] {
+      expect process.stdout().contains("delivered {shot}")
+        == (read_file("out/{shot}/{file}") == file)
+    }
   })
 }
 
