@@ -88,6 +88,9 @@ fn Worker.do_chores(self) {
     last Schedule.next_chore returned some(given) and given == chore
   }
 
+  // The schedule hears of every hand-off, even if the run is stopping.
+  claim after Worker.do_chore returned _ { Schedule.next_chore called }
+
   loop {
     :ok(chore) = changed.wait_for_item(() => Schedule.next_chore()) else fail Interrupted {}
     changed.wake_all()
