@@ -50,9 +50,9 @@ do to a tape or a disk is only tested.
   drive writes no more than the file's size, that a failed read leaves nothing behind, and that a
   removal is finished before its space is used again.
 - *Shared files.* While the tasks run, a staged file is removed only if no begun shot needs it. A shot
-  stays begun until it's delivered, or is given up because one of its files is lost. That a hand-off
-  has finished before the shot counts as delivered is only tested, as is emptying the disk when a run
-  stops early.
+  stays begun until it's delivered, or is given up because one of its files is lost. A shot is
+  recorded as delivered just when its hand-off has finished, even in a run that's stopping. Emptying
+  the disk when a run stops early is only tested.
 - *Lost files.* A file is recorded as lost only after each of its cataloged copies has failed, and a
   copy fails only if a drive found a fault in reading that copy or in loading its tape. A tape that
   won't load isn't ordered again. That a drive tells a fault from a full disk or a Ctrl-C is only
@@ -71,8 +71,9 @@ do to a tape or a disk is only tested.
 **Checked on every run**
 - Each copy's SHA-256 is checked as it's read. A shot is read back and checked again, and synced,
   before its folder gets the shot's name.
-- A drive reports only a read or a load that it was given, and a shot that's begun isn't begun again.
-  The proofs rely on these checks, which would end the run.
+- A task reports only a read, a load or a hand-off that it was given, and reports a hand-off before it
+  asks for another chore. A shot that's begun isn't begun again. The proofs rely on these checks,
+  which would end the run.
 
 **Only tested**
 - Every shot that can be restored is delivered, each of the others is listed with all that blocks it,

@@ -116,6 +116,9 @@ pub type Scheduler {
 
   claim every method except [load_failed] { identical(@unloadable, old @unloadable) }
 
+  // A shot counts as delivered only once it has been handed off.
+  claim every method except [handed_off] { identical(@delivered, old @delivered) }
+
   // The drives can't reserve or free space, so none changes hands while a chore is under way.
   claim every pub method except [next_chore] { identical(@ledger, old @ledger) }
   claim every method { @ledger.capacity == old @ledger.capacity }
@@ -279,6 +282,7 @@ pub fn Scheduler.read_failed(edit self, read: Read, fault: Fault) {
 // Returns none if there's nothing to do until something changes. The caller has to finish each
 // chore before it asks again, since that's what frees the chore's space for other shots.
 pub fn Scheduler.next_chore(edit self) -> Chore? {
+  require if @handing_off is some(shot) { @delivered.has(shot) }
   claim if result is some(:hand_off(shot)) {
     @handing_off == shot and every file in @ledger.begun[shot] { state_of(@files, file) is :staged }
   }
@@ -303,16 +307,7 @@ pub fn Scheduler.next_chore(edit self) -> Chore? {
 
   claim never uses Ledger.end except [Scheduler.end]
 
-  // A shot counts as delivered only once it has been handed off.
-  claim every shot: ShotId {
-    @delivered.has(shot) == ((old @delivered).has(shot) or old @handing_off == shot)
-  }
-
-  if @handing_off.take() is some(shot) {
-    _ = @delivered.add(shot)
-    @end(shot)
-  }
-
+  if @handing_off.take() is some(shot) { @end(shot) }
   while @is_disk_busy {
     if @spare.first()?.key is some((0, file)) { return @evict([file]) }
     if @lineup.first() is some(shot) and @try_turn(shot) { continue }
@@ -333,7 +328,18 @@ pub fn Scheduler.next_chore(edit self) -> Chore? {
   if @is_finished() { :stop } else { none }
 }
 
+pub fn Scheduler.handed_off(edit self, shot: ShotId) {
+  require @handing_off == shot
+  claim every other: ShotId {
+    @delivered.has(other) == (other == shot or (old @delivered).has(other))
+  }
+
+  _ = @delivered.add(shot)
+}
+
 pub fn Scheduler.outcome(self, shot: ShotId) -> Outcome {
+  claim result.is_delivered() == @delivered.has(shot)
+
   if @delivered.has(shot) { return :delivered }
   blockers = @blockers(shot)
   if blockers.is_empty() { :unfinished } else { :blocked(blockers) }

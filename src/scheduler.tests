@@ -138,6 +138,7 @@ fn Referee.step_disk(edit self) -> Bool {
     some(:hand_off(shot)) => {
       expect @job.shots[shot].files.all(file => @whole.has(file))
       expect @handed_off.add(shot)
+      @scheduler.handed_off(shot)
     }
     some(:remove(files)) => for file in files {
       for shot in @scheduler.awaiting.keys() + @scheduler.settled.map(shot => shot) {

@@ -19,6 +19,7 @@ shared port Schedule = Scheduler {
   read_succeeded,
   read_failed,
   next_chore,
+  handed_off,
   outcome,
   blockers,
   totals,
@@ -78,6 +79,7 @@ fn Worker.run_tasks(self, drives: Size) {
   claim never uses Worker.read_copy except [Worker.operate]
   claim never uses Worker.do_chore except [Worker.do_chores]
   claim never uses Schedule.next_chore except [Worker.do_chores]
+  claim never uses Schedule.handed_off except [Worker.do_chore]
 
   _ = tasks.all(() => @do_chores(), () => tasks.each_index(drives, n => @operate(DriveId(n))))
   @staging.sync()
@@ -87,9 +89,6 @@ fn Worker.do_chores(self) {
   claim before Worker.do_chore(_, chore) {
     last Schedule.next_chore returned some(given) and given == chore
   }
-
-  // The schedule hears of every hand-off, even if the run is stopping.
-  claim after Worker.do_chore returned _ { Schedule.next_chore called }
 
   loop {
     :ok(chore) = changed.wait_for_item(() => Schedule.next_chore()) else fail Interrupted {}
@@ -109,9 +108,14 @@ fn Worker.do_chore(self, chore: Chore) {
     }
   }
 
+  // The schedule hears of a hand-off once it has finished, even if the run is stopping.
+  claim before Schedule.handed_off(shot) { Outbox.deliver(shot: @job.shots[shot]) returned _ }
+  claim after Outbox.deliver returned _ { Schedule.handed_off called }
+
   match chore {
     :hand_off(shot) => {
       @outbox.deliver(@job.shots[shot], @job.catalog, @staging)
+      Schedule.handed_off(shot)
       Log.line("handed off {@job.shots[shot].name}")
     }
     :remove(files) => for file in files { @staging.remove(file) }
