@@ -1,5 +1,7 @@
 // These tests run the real main on a simulated machine.
 import sim
+import sockets { FakeSignals }
+import system { FakeDisk, FakeEnv }
 import unix { SignalKind }
 import server/scenarios { CommandResult, main_host, read_file, run_command, write_file }
 import ./sketch
@@ -197,6 +199,33 @@ test "whenever a signal comes, the report lists as delivered just the shots that
         == (read_file("out/{shot}/{file}") == file)
     }
   })
+}
+
+// A pipe that's full, and that its reader comes back to after a while.
+type SlowReader { away: Duration }
+
+SlowReader is Stdout {
+  fn write(self, _data: [u8]) {}
+  fn flush(self) -> Stdout.flush { :done }
+
+  fn write_unbuffered(self, _data: [u8], _more_ms: Int) -> Stdout.write_unbuffered {
+    if tasks.sleep(@away) is :woke { :done } else { :timed_out }
+  }
+}
+
+test "the report waits for its reader, however long that takes"
+    with Fs, Disk, FileInfo, FileControl = FakeDisk.new(),
+      Env = FakeEnv {
+        arguments: "{command} --space 1".words().map(word => "{word}"),
+        trusts_arguments: true,
+      },
+      Signals = FakeSignals.new(),
+      Stdout = SlowReader { away: each(1s, 1m, 24h) } {
+  Fs.write_file("archive/catalog.csv", sketch.catalog_of("A: a"))
+  Fs.write_file("archive/tapes/A", "a")
+  Fs.write_file("shots.csv", sketch.shot_list_of("c1: a"))
+  expect main() == 0
+  expect Stdout.write_unbuffered.calls[0].args.data.starts_with("delivered c1\n")
 }
 
 test "a full disk stops the run, and calls nothing lost" with scenarios {
