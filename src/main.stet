@@ -79,7 +79,9 @@ fn recall(options: Options) -> u8 {
   }
 
   summary = worker.run(options.space.bytes, options.drives)
-  tasks.uncanceled(grace, () => io.write_stdout(report.render(worker.job, summary))) catch e {
+
+  // Only a signal puts a time limit on this, which `main` enforces.
+  tasks.uncanceled(forever, () => io.write_stdout(report.render(worker.job, summary))) catch e {
     return complain(:stopped_early, "the report is incomplete: {e.unquoted()}")
   }
 
