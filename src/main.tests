@@ -201,6 +201,22 @@ test "whenever a signal comes, the report lists as delivered just the shots that
   })
 }
 
+test "after a signal, a slow disk has the whole grace period to be cleaned up" with scenarios {
+  with_archive("A: a1 a2; B: b", "c1: a1 a2 b", () => {
+    process = scenarios.start_command("{command} --space 1K --speedup 1 --drives 1")
+    expect process.wait_for_exit(30s) is none and files_in("disk").size == 2
+
+    main_host().set_disk_fault(:stalled("disk"))
+    process.signal(:int)
+    expect process.wait_for_exit(each(1s, 10s, 25s)) is none
+    main_host().set_disk_fault(:ok)
+    expect process.wait_for_exit(3s) == 130 and not process.stderr().contains("left for")
+
+    main_host().power_loss()
+    expect files_in("disk").is_empty()
+  })
+}
+
 // A pipe that's full, and that its reader comes back to after a while.
 type SlowReader { away: Duration }
 
