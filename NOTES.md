@@ -43,6 +43,7 @@
 - The worker keeps to `.recall-staging` on the staging disk, and puts a shot together in
   `.recall-partial` in the output folder. It empties both at the start. A second run on the same
   staging folder or output folder is refused, and so is a `.recall-staging` that's a link.
+- After a signal, a run has 30 s to clean up and report. Otherwise the report waits for its reader.
 - Once a run has ended and cleaned up, a power cut brings back no staged file.
 - Shots are reported in the shot list's order. A repeated row counts once, and other columns are
   ignored. Any mistake in either CSV file stops the run before it begins, including copies of a file

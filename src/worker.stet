@@ -60,9 +60,10 @@ pub fn Worker.run(self, space: Size, drives: Int) -> Summary {
   }
 }
 
-// Removes what a run that stopped early has left on the disks.
+// Removes what a run that stopped early has left on the disks. That can take longer than the 5 s
+// that `as_cleanup` allows.
 fn Worker.clean_up(self) {
-  as_cleanup(() => {
+  tasks.uncanceled(forever, () => {
     @staging.clear()
     @outbox.discard_partial()
   }) catch e {
