@@ -111,6 +111,24 @@ test "a run that can't start says why, and changes nothing" with scenarios {
   })
 }
 
+test "tapes that aren't mounted aren't called lost" with scenarios {
+  with_archive("A: a; B: b", "c1: a; c2: b", () => {
+    write_file("bare/catalog.csv", sketch.catalog_of("A: a; B: b"))
+    main_host().edit_disk(disk => disk.folders["bare/tapes"] = true)
+    if each(false, true) { write_file("bare/tapes/{each(".keep", "OTHER")}", "") }
+
+    on_bare = "{command.replace("archive", "bare")} --space 1"
+    expect run_command(on_bare) == CommandResult {
+      exit_code: 2,
+      stderr: "recall: bare/tapes has none of the catalog's tapes\n",
+    }
+
+    // One tape shows that it's mounted, so the others are really missing.
+    write_file("bare/tapes/B", "b")
+    expect run_command(on_bare).stdout.starts_with("blocked c1\n  lost: a\n")
+  })
+}
+
 expect ["1KB", "500MB", "2GB", "2GiB"].map(size => Space.read(size)?.bytes else 0)
   == [1000, 500_000_000, 2_000_000_000, 2 << 30]
 
