@@ -31,7 +31,8 @@
   a failed copy nor a tape that won't load is tried again until the next run.
 - Trouble with the staging disk or the output folder stops the run, and never fails a copy. The shots
   that were left are listed as unfinished, and a blocked one's list may then be incomplete.
-- An archive with no tapes/ folder is refused, so that one that isn't mounted doesn't look lost.
+- An archive is refused if its tapes/ folder is missing or has none of the catalog's tapes, so that one
+  that isn't mounted doesn't look lost.
 - A file that isn't in the catalog blocks its shots, and is listed as not cataloged, not as lost.
 - A shared file that only later shots need is kept until its space is wanted, and may be read twice.
 - A drive starts another pass over its tape if shots that were begun later want files behind its head,

@@ -107,6 +107,10 @@ fn prepare(options: Options) -> Worker {
   // Without this, an archive that isn't mounted would have every file called lost.
   shelf: Path = "{options.archive.path()}/tapes"
   _ = io.Folder.open_to_read(shelf)
+  labels = chosen.catalog.tapes
+  if not labels.is_empty() and not labels.any(label => io.exists("{shelf}/{label}")) {
+    fail CannotStart { message: "{shelf.display()} has none of the catalog's tapes" }
+  }
 
   (staging, outbox) = (
     Staging.open(options.staging.path()),
