@@ -184,6 +184,22 @@ test "a shot whose list has grown since it was delivered is listed with what els
   })
 }
 
+test "a lost file that a shot's folder lacks is listed, even if no other shot needs it"
+    with scenarios {
+  with_archive("A: a; B: b", "c1: a b", () => {
+    write_file("out/c1/a", each("a", "retouched"))
+    damage("B", "b")
+    expect run_command("{command} --space 2").stdout == """
+      blocked c1
+        name taken: the output folder has something else by this name
+        lost: b
+          B at 0: wrong checksum
+      0 of 1 shot delivered, 1 tape load, 1 failed copy
+
+      """
+  })
+}
+
 test "a run that gets a signal reports, calls nothing lost and empties the disk" with scenarios {
   with_archive("A: a1 a2; B: b", "c1: a1; c2: a2 b", () => {
     process = scenarios.start_command("{command} --space 1K --speedup 1 --drives 1")
