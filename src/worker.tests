@@ -23,12 +23,13 @@ fn write_tapes(edit rng: random.Rng, tapes: Str) -> Set<Text> {
 
 fn worker_for(tapes: Str, shots: Str, speedup: Int) -> Worker {
   job = job_of(tapes, shots)
+  outbox = Outbox.open("out")
   Worker {
-    found: SideTable.filled(job.shots, :nothing),
+    found: SideTable.filled_by(job.shots, shot => outbox.look_for(shot, job.catalog)),
     job: Frozen.of(job),
     library: Library { shelf: "tapes", speedup },
     staging: Staging.open("disk"),
-    outbox: Outbox.open("out"),
+    outbox,
   }
 }
 
@@ -49,6 +50,35 @@ test "the real tasks deliver all that can be, and never overfill the disk" (seed
       for file in files { expect io.read_text("out/{shot}/{file}") == file }
     } else {
       expect summary.outcomes[at] is :blocked(_) and not io.exists("out/{shot}")
+    }
+  }
+}
+
+test "whatever the outbox holds, a shot is listed with each lost file that it lacks" (seed: u32) {
+  var rng = random.new(seed)
+  (tapes, shots) = (random_sketch(edit rng, 4, 6), random_sketch(edit rng, 5, 3))
+  readable = write_tapes(edit rng, tapes)
+  for (shot, files) in lists_of(shots) {
+    for file in files {
+      if rng.below(3) == 0 {
+        Fs.write_file("out/{shot}/{file}", file.repeat(rng.below(2)))
+      }
+    }
+  }
+
+  worker = worker_for(tapes, shots, speedup: 100.pow(rng.below(4)))
+  (space, drives) = (rng.below(14), 1 + rng.below(3))
+  summary = always(() => staged_bytes() <= space, () => worker.run(space, drives))
+  expect summary.trouble is none and staged_bytes() == 0
+  for at, shot in worker.job.shots {
+    for file in shot.files.map(id => worker.job.catalog.files[id]) {
+      is_listed = summary.outcomes[at] is :blocked(blockers)
+        and blockers.any(blocker => blocker is :lost(loss) and loss.file == file)
+      if readable.has(file.path) {
+        expect not is_listed
+      } else {
+        expect is_listed or io.exists("out/{shot.name}/{file.path}")
+      }
     }
   }
 }
