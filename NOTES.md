@@ -8,10 +8,10 @@
 - **Is it worth tape swaps to name every file that blocks a shot?** Here it is, so that the studio
   learns in one run all that it has to find or redraw. The other files of a blocked shot are still
   read, which can load a tape that no delivered shot needs.
-- **Is it worth them for a shot whose name is taken in the output folder?** Here it isn't, since it
-  may be a delivered shot that someone has retouched. It's listed with its uncataloged files, its size
-  if that's too large, and any of its files that other shots found lost. Another of its files may
-  still turn out to be lost once the name is free, so this falls short of rule 5.
+- **Should a retouched file's original be checked on tape?** A shot whose name is taken in the output
+  folder has the files that it lacks there read, and is listed with any that are lost. A file that is
+  there, whatever its bytes, isn't read for it, so a lost original may go unlisted. Checking those
+  too would reread every retouched shot on every run.
 - **What of a shot that's larger than the whole staging disk?** It can never be begun, so it's
   listed as blocked, with the space that it needs.
 

@@ -77,8 +77,8 @@ do to a tape or a disk is only tested.
 
 **Only tested**
 - Every shot that can be restored is delivered, each of the others is listed with all that blocks it,
-  and the run ends. That's tried on random archives, damage and orders of events. A shot whose name
-  is taken may have a lost file that isn't listed (see NOTES.md).
+  and the run ends. That's tried on random archives, damage and orders of events. If a shot's name is
+  taken, the files that its folder already has aren't checked on tape (see NOTES.md).
 - The real tasks keep within the space, share the arm and read in tape order, on random archives and a
   simulated disk.
 - Swaps are few. The order of shots is a heuristic, and doesn't promise the fewest.

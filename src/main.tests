@@ -177,7 +177,7 @@ test "a shot whose list has grown since it was delivered is listed with what els
       blocked c2
         lost: b
           B at 0: wrong checksum
-      0 of 2 shots delivered, 1 tape load, 1 failed copy
+      0 of 2 shots delivered, 2 tape loads, 1 failed copy
 
       """
     expect files_in("out") == ["out/c1/a"]

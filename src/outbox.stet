@@ -2,7 +2,7 @@
 import io
 import sha256 { Sha256 }
 import tasks
-import ./catalog { Catalog, File }
+import ./catalog { Catalog, File, FileId }
 import ./job { Shot }
 import ./staging { Staging }
 
@@ -11,8 +11,9 @@ const partial = ".recall-partial"
 
 pub type Outbox { folder: io.Folder, _lock: io.Lock }
 
-// What's under a shot's name before a run begins.
-pub type Found = nothing | the_shot | something_else
+// What's under a shot's name before a run begins. A file that's there with other bytes isn't
+// missing, since someone may have retouched it.
+pub type Found = nothing | the_shot | something_else(missing: List<FileId>)
 
 // Fails with :busy if another run is delivering here.
 pub fn Outbox.open(path: Path) -> Outbox {
@@ -30,7 +31,8 @@ pub fn Outbox.look_for(self, shot: Shot, catalog: Catalog) -> Found {
   }
 
   if not @folder.exists(shot.name) { return :nothing }
-  if @has_whole_shot(shot.name, shot, catalog) { :the_shot } else { :something_else }
+  if @has_whole_shot(shot.name, shot, catalog) { return :the_shot }
+  :something_else(shot.files.filter(file => @is_missing(shot.name, catalog.files[file])))
 }
 
 pub fn Outbox.deliver(self, shot: Shot, catalog: Catalog, staging: Staging) {
@@ -81,6 +83,12 @@ fn Outbox.has_file(self, name: Str, file: File) -> Bool {
   var checksum = Sha256.new()
   each_block(found, block => checksum.add(block))
   checksum.digest() == file.sha256
+}
+
+// A file that can't be seen counts as missing, which at worst costs a read of its tape.
+fn Outbox.is_missing(self, name: Str, file: File) -> Bool {
+  found = @folder.stat("{name}/{file.path}") catch io.Error { reason: :link | :denied, .. } { none }
+  found?.kind is not some(:file)
 }
 
 // Reads a file without holding up the drives, or a Ctrl-C.

@@ -5,6 +5,9 @@ import ./sketch { job_of }
 
 with Fs, Disk, FileInfo, FileControl = FakeDisk.new()
 
+const sky_id = FileId(0)
+const cel_id = FileId(1)
+
 fn one_shot() -> Job { job_of("A: bg/sky cel", "c1: bg/sky cel") }
 
 fn deliver_with(cel: Str) {
@@ -37,7 +40,8 @@ test "a file that was damaged on the staging disk isn't delivered" {
 test "anything else under the shot's name is noticed, and never replaced" {
   path = each("out/c1", "out/c1/bg", "out/c1/bg/sky", "out/c1/bg/sky/deeper")
   Fs.write_file(path, "edited")
-  expect found() == :something_else
+  missing: List<FileId> = if path == "out/c1/bg/sky" { [cel_id] } else { [sky_id, cel_id] }
+  expect found() == :something_else(missing)
   expect deliver_with("cel") fails io.Error { reason: :exists, .. }
   expect io.read_text(system.any_path(path)) == "edited"
 }
@@ -45,20 +49,33 @@ test "anything else under the shot's name is noticed, and never replaced" {
 test "a delivered shot isn't whole once its list has gained a file, cataloged or not" {
   deliver_with("cel")
   Job { catalog, shots } = job_of("A: bg/sky cel sea", "c1: bg/sky cel {each("sea", "moon")}")
-  expect Outbox.open("out").look_for(shots[0], catalog) == :something_else
+  expect Outbox.open("out").look_for(shots[0], catalog) is :something_else(_)
 }
 
 test "nothing vouches for a file that isn't cataloged, even if the folder has one by that name" {
   deliver_with("cel")
   Job { catalog, shots } = job_of("A: bg/sky", "c1: bg/sky cel")
-  expect Outbox.open("out").look_for(shots[0], catalog) == :something_else
+  expect Outbox.open("out").look_for(shots[0], catalog) is :something_else(_)
 }
 
 test "a link to the right bytes isn't the file" {
   deliver_with("cel")
   io.rename("out/c1/cel", "out/elsewhere")
   file_details.make_symlink("../elsewhere", "out/c1/cel")
-  expect found() == :something_else
+  expect found() == :something_else([cel_id])
+}
+
+test "a file behind a link or in a closed folder is missing, and doesn't stop the run" {
+  Job { catalog, shots } = job_of("A: bg/sky cel", "c1: cel bg/sky")
+  Fs.write_file("out/c1/cel", "retouched")
+  if each(true, false) {
+    file_details.make_symlink(".", "out/c1/bg")
+  } else {
+    Fs.write_file("out/c1/bg/sky", "bg/sky")
+    Fs.denied = ["out/c1/bg"]
+  }
+
+  expect Outbox.open("out").look_for(shots[0], catalog) == :something_else([sky_id])
 }
 
 test "a delivered file that can't be read is trouble, and not something else" {

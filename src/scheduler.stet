@@ -190,6 +190,12 @@ pub fn Scheduler.new(
   Scheduler { ledger, lineup: Lineup(job, shots), dispatcher: Dispatcher(drives), files, job }
 }
 
+// Has a file read just to learn whether it's lost, for a shot that isn't being restored.
+pub fn Scheduler.verify(edit self, file: FileId) {
+  if not @files.has(file) { @files[file] = Progress {} }
+  @request(file)
+}
+
 // Returns none if the drive has to wait for something to change.
 pub fn Scheduler.next_order(edit self, drive: DriveId) -> Order? {
   // A drive reads in tape order. It turns back or swaps only when the disk has caught up.

@@ -13,6 +13,7 @@ import ./scheduler { Chore, Read, Scheduler }
 import ./staging { Staging }
 
 shared port Schedule = Scheduler {
+  verify,
   next_order,
   unloaded,
   load_failed,
@@ -41,6 +42,11 @@ pub fn Worker.run(self, space: Size, drives: Int) -> Summary {
   wanted = @job.shot_ids().filter(shot => @found[shot] is :nothing)
   busy_drives = min(drives, @job.catalog.tapes.size)  // Any others would stay empty.
   with Schedule = Scheduler(@job, wanted, space, busy_drives), Arm = library.new_arm() {
+    for found in @found.items {
+      :something_else(missing) = found else continue
+      for file in missing { Schedule.verify(file) }
+    }
+
     var trouble: Text? = none
     @run_tasks(busy_drives) catch e {
       @clean_up()
@@ -53,7 +59,7 @@ pub fn Worker.run(self, space: Size, drives: Int) -> Summary {
     outcomes = @job.shot_ids().map(shot => match @found[shot] {
       :nothing => Schedule.outcome(shot)
       :the_shot => Outcome.delivered_earlier
-      :something_else => Outcome.blocked([Blocker.name_taken] + Schedule.blockers(shot))
+      :something_else(_) => Outcome.blocked([Blocker.name_taken] + Schedule.blockers(shot))
     })
 
     Summary { outcomes, totals: Schedule.totals(), trouble }
