@@ -54,12 +54,14 @@ do to a tape or a disk is only tested.
   recorded as delivered just when its hand-off has finished, even in a run that's stopping. Emptying
   the disk when a run stops early is only tested.
 - *Lost files.* A file is recorded as lost only after each of its cataloged copies has failed, and a
-  copy fails only if a drive found a fault in reading that copy or in loading its tape. A tape that
-  won't load isn't ordered again. That a drive tells a fault from a full disk or a Ctrl-C is only
+  copy fails only if a drive found a fault in reading that copy or in loading its tape. After a
+  failed read, another copy is queued unless the file is lost. A tape that won't load isn't ordered
+  again. That a drive reads the right bytes, and tells a fault from a full disk or a Ctrl-C, is only
   tested.
 - *Whole shots.* A shot is handed off only when all its files are staged. A folder gets a shot's name,
   or counts as already delivered, only if every file on the list is cataloged and has passed its
-  check there. The check itself, of size and SHA-256, is only tested.
+  check there. The check itself, of size and SHA-256, is only tested, as is carrying each shot's
+  result to its line of the report.
 - *Drives.* No two drives are assigned the same tape. A tape enters or leaves a drive only after a
   turn with the arm, and is reported back on the shelf only once it's unloaded. That the arm serves
   one drive at a time is only tested.

@@ -271,6 +271,14 @@ pub fn Scheduler.read_succeeded(edit self, read: Read) {
 
 pub fn Scheduler.read_failed(edit self, read: Read, fault: Fault) {
   require @is_under_way(read)
+
+  // It turns to another copy unless the file is lost, and no other file leaves the disk.
+  claim state_of(@files, read.file) is :lost(_)
+    or (state_of(@files, read.file) is :queued(next) and next != read.location)
+  claim every other: FileId {
+    other == read.file or identical(state_of(@files, other), state_of(old @files, other))
+  }
+
   claim every file: FileId {
     every at: Location {
       if has_failed(@files, file, at) {
@@ -453,11 +461,17 @@ fn Scheduler.request(edit self, file: FileId) {
 
 fn Scheduler.try_next_copy(edit self, file: FileId) {
   proved require @lacks_a_copy(file)
+  claim state_of(@files, file) is :lost(_)
+    or (state_of(@files, file) is :queued(next) and not has_failed(old @files, file, next))
   claim every other: FileId {
     other == file or identical(state_of(@files, other), state_of(old @files, other))
   }
 
   loop {
+    invariant every at: Location {
+      if has_failed(old @files, file, at) { has_failed(@files, file, at) }
+    }
+
     match copies.choose(@job.catalog.files[file], @files[file].faults, at => @cost_of(at.tape)) {
       :lost(loss) => return @close_request(file, :lost(Box.of(loss)))
       :try_copy(location) if @unloadable.get(location.tape) is some(fault) =>

@@ -39,6 +39,8 @@ pub data Worker {
 
 // Works until every shot is delivered or blocked, or until a disk fails or the task is canceled.
 pub fn Worker.run(self, space: Size, drives: Int) -> Summary {
+  claim before Scheduler.new(_, _, given, _) { given == space }
+
   wanted = @job.shot_ids().filter(shot => @found[shot] is :nothing)
   busy_drives = min(drives, @job.catalog.tapes.size)  // Any others would stay empty.
   with Schedule = Scheduler(@job, wanted, space, busy_drives), Arm = library.new_arm() {
@@ -56,13 +58,22 @@ pub fn Worker.run(self, space: Size, drives: Int) -> Summary {
       }
     }
 
-    outcomes = @job.shot_ids().map(shot => match @found[shot] {
-      :nothing => Schedule.outcome(shot)
-      :the_shot => Outcome.delivered_earlier
-      :something_else(_) => Outcome.blocked([Blocker.name_taken] + Schedule.blockers(shot))
-    })
-
+    outcomes = @job.shot_ids().map(shot => @outcome(shot))
     Summary { outcomes, totals: Schedule.totals(), trouble }
+  }
+}
+
+fn Worker.outcome(self, shot: ShotId) -> Outcome {
+  // A shot counts as delivered only if it was found whole, or the schedule says so.
+  claim if result.is_delivered() {
+    @found[shot] is :the_shot
+      or any Schedule.outcome(asked) returned answer { asked == shot and answer.is_delivered() }
+  }
+
+  match @found[shot] {
+    :nothing => Schedule.outcome(shot)
+    :the_shot => :delivered_earlier
+    :something_else(_) => :blocked([Blocker.name_taken] + Schedule.blockers(shot))
   }
 }
 
@@ -86,7 +97,16 @@ fn Worker.run_tasks(self, drives: Size) {
   claim never uses Worker.read_copy except [Worker.operate]
   claim never uses Worker.do_chore except [Worker.do_chores]
   claim never uses Schedule.next_chore except [Worker.do_chores]
+
+  // There's no way around the claims on handing off, moving tapes and reporting to the schedule.
+  claim never uses Outbox.deliver except [Worker.do_chore]
   claim never uses Schedule.handed_off except [Worker.do_chore]
+  claim never uses Worker.swap_tape except [Worker.operate]
+  claim never uses Drive.load except [Worker.swap_tape]
+  claim never uses Schedule.unloaded except [Worker.swap_tape]
+  claim never uses Schedule.load_failed except [Worker.swap_tape]
+  claim never uses Schedule.read_succeeded except [Worker.read_copy]
+  claim never uses Schedule.read_failed except [Worker.read_copy]
 
   _ = tasks.all(() => @do_chores(), () => tasks.each_index(drives, n => @operate(DriveId(n))))
   @staging.sync()
@@ -107,6 +127,7 @@ fn Worker.do_chores(self) {
 
 fn Worker.do_chore(self, chore: Chore) {
   claim before Staging.remove(_, file) { chore is :remove(files) and files.has(file) }
+  claim before Outbox.deliver(_, shot, _, _) { chore is :hand_off(id) and shot == @job.shots[id] }
   claim if succeeds {
     match chore {
       :hand_off(shot) => Outbox.deliver(shot: @job.shots[shot]) returned _
@@ -166,6 +187,9 @@ fn Worker.swap_tape(self, edit drive: Drive, id: DriveId, swap: Swap) {
   claim before Drive.load(_, label) {
     label == @job.catalog.tapes[swap.load] and (swap.unload is none or Schedule.unloaded called)
   }
+
+  // The drive ends up with the tape that the schedule thinks it has, or good copies would fail.
+  claim if succeeds { Drive.load returned _ or Schedule.load_failed called }
 
   if swap.unload is not none {
     drive.unload()
