@@ -94,3 +94,14 @@ test "a shot that's found after a kill still exists after a power cut" {
   Disk.restart(each(0..10))
   expect found() == :the_shot
 }
+
+test "a cancel stops a long file partway" {
+  Fs.write_file("long", List.filled(4 << 20, u8(0)))
+  var blocks = 0
+  expect tasks.limit_waits(1s, () => each_block(io.open("long"), _ => {
+    blocks += 1
+    _ = tasks.sleep(2s)
+  })) fails io.Error { reason: :canceled, .. }
+
+  expect blocks == 1
+}

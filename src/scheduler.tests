@@ -286,6 +286,26 @@ test "with room for one shot, those on the loaded tape still come first" {
   expect referee.reads.join(" ") == "a1 a2 b1 b2"
 }
 
+test "a tape that has been swapped out no longer puts its shots first" {
+  tapes = "A: a e a2; B: b1 b2; C: c1; D: d1"
+  expect played(tapes, "x: a e b1; y: a2 c1; z: b2 d1", space: 4, drives: 1).loads.size == 5
+}
+
+test "a file that's only being checked is read again at once if a shot then needs it" {
+  job = job_of("A: p s t", "x: p; y: s")
+  var referee = Referee(job, space: 1, drives: 1)
+  for file in [1, 2] { referee.scheduler.verify(FileId(file)) }
+
+  // The drive gets to s before the disk has made room for y.
+  while referee.step_disk() {}
+  while referee.orders[0] is not some(:read(Read { is_kept: false, .. })) {
+    expect referee.step_drive(0)
+  }
+
+  referee.play(_ => 0)
+  expect referee.reads.join(" ") == "p s s t"
+}
+
 test "a duplicate tape stays on the shelf if nothing fails" {
   expect played("A: a1 a2; Spare: a1 a2", "x: a1; y: a2", space: 99, drives: 2).loads == ["A"]
 }

@@ -111,6 +111,19 @@ test "no tape is used or offered to another drive before the arm has had time to
   expect summary.trouble is none and tape_moves() >= summary.totals.tape_loads
 }
 
+test "an idle drive hears that a tape is back on the shelf before the swap has ended" {
+  for (label, bytes) in [("Art", "st"), ("A", "a"), ("B", "b")] {
+    Fs.write_file("tapes/{label}", bytes)
+  }
+
+  worker = worker_for("Art: s t; A: a; B: b", "c1: s a; c2: t b", speedup: 1)
+  expect worker.run(2, 2).trouble is none and Schedule.unloaded.calls.size == 1
+
+  unloaded = Schedule.unloaded.calls[0]
+  next = Schedule.next_order.calls.first_where(call => call.start_index > unloaded.start_index)
+  expect next is some(call) and call.args.drive != unloaded.args.drive
+}
+
 // The offsets that the drives were sent to, in a list for each time that a tape was loaded.
 fn offsets_by_load() -> List<List<Size>> {
   var loads = List<List<Size>>(), latest = Map<DriveId, Size>()
