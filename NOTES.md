@@ -14,6 +14,13 @@
   too would reread every retouched shot on every run.
 - **What of a shot that's larger than the whole staging disk?** It can never be begun, so it's
   listed as blocked, with the space that it needs.
+- **Should a tape's image be allowed to be a link out of tapes/?** Here it's denied, like an image
+  that the user may not read, and either counts as a tape that won't load. So a good file may be listed
+  as lost, with "access is denied". The run could stop instead, or be allowed to read outside the
+  archive.
+- **Should one shot that the output folder can't hold stop the run?** Here it does, as for a shot with
+  both `sky` and `Sky` on a disk that ignores case. The message names the file, and the later shots
+  wait until the list is mended. It could be listed as blocked instead.
 
 ## Rules that must always hold
 1. A shot is begun only when space is reserved for all its missing files, so the staging disk never
@@ -22,7 +29,7 @@
 3. A file is called lost only after every cataloged copy has failed.
 4. A delivered shot is whole: it has every file on its list, with the bytes that were archived.
 5. No shot is forgotten. Each one that can be restored is delivered, and each of the others is
-   listed with all that blocks it.
+   listed with all that blocks it, apart from files that its folder already has.
 6. The arm moves one tape at a time, and a tape is in one drive at a time.
 7. A drive reads in tape order, and keeps its tape while a file is still wanted from it.
 
@@ -36,7 +43,8 @@
 - A file that isn't in the catalog blocks its shots, and is listed as not cataloged, not as lost.
 - A shared file that only later shots need is kept until its space is wanted, and may be read twice.
 - A drive starts another pass over its tape if shots that were begun later want files behind its head,
-  or a duplicate that it needs is there. It waits until the staging disk has no chores left.
+  or a duplicate that it needs is there. It waits until the staging disk has no chores left. But if a
+  shot comes to need the very file that's being checked, the drive backs up and reads it again at once.
 - `--space` counts the files' bytes, and not the file system's overhead or the output folder. KB, MB
   and GB are powers of 1,000.
 - A shot whose name is taken in the output folder is never overwritten. It counts as delivered if all

@@ -65,10 +65,11 @@ do to a tape or a disk is only tested.
 - *Drives.* No two drives are assigned the same tape. A tape enters or leaves a drive only after a
   turn with the arm, and is reported back on the shelf only once it's unloaded. That the arm serves
   one drive at a time is only tested.
-- *Tape order.* A drive is always sent to the nearest wanted file ahead. It turns back only when
-  there's none, and then to the first one on the tape. It isn't told to give up a tape that has reads
-  queued. It turns back or swaps only while the staging disk is marked as having no chores left.
-  Keeping that mark right is only tested.
+- *Tape order.* A drive is always sent to the nearest wanted file from where its last read began, so
+  it may back up to repeat that read. It starts another pass only when there's none, and then from the
+  first one on the tape. It isn't told to give up a tape that has reads queued. It starts another pass
+  or swaps only while the staging disk is marked as having no chores left. Keeping that mark right is
+  only tested.
 
 **Checked on every run**
 - Each copy's SHA-256 is checked as it's read. A shot is read back and checked again, and synced,
