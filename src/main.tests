@@ -1,9 +1,12 @@
 // These tests run the real main on a simulated machine.
+import file_details
 import sim
 import sockets { FakeSignals }
 import system { FakeDisk, FakeEnv }
 import unix { SignalKind }
-import server/scenarios { CommandResult, main_host, read_file, run_command, write_file }
+import server/scenarios {
+  CommandResult, main_host, read_file, remove_file, run_command, write_file,
+}
 import ./sketch
 
 const command = "archive shots.csv --staging disk --out out"
@@ -21,9 +24,43 @@ fn with_archive(tapes: Str, shots: Str, scene: fn()) {
   })
 }
 
+fn image_of(tape: Str) -> Text {
+  read_file("archive/tapes/{tape}") else panic("there's no such tape")
+}
+
 fn damage(tape: Str, file: Str) {
-  image = read_file("archive/tapes/{tape}") else panic("there's no such tape")
-  write_file("archive/tapes/{tape}", image.replace(file, "?".repeat(file.size)))
+  write_file("archive/tapes/{tape}", image_of(tape).replace(file, "?".repeat(file.size)))
+}
+
+fn chmod(path: Path, mode: Int) {
+  main_host().edit_disk(disk => {
+    with Fs, Disk, FileInfo, FileControl = edit disk {
+      file_details.chmod(path, mode) catch e { panic("{e}") }
+    }
+  })
+}
+
+fn link(tape: Str, target: Path) {
+  remove_file("archive/tapes/{tape}")
+  main_host().edit_disk(disk => {
+    with Fs, Disk, FileInfo, FileControl = edit disk {
+      file_details.make_symlink(target, "archive/tapes/{tape}") catch e { panic("{e}") }
+    }
+  })
+}
+
+type Denial = unreadable | linked_out | linked_out_to_nothing | cannot_be_looked_up
+
+fn deny(tape: Str, how: Denial) {
+  match how {
+    :unreadable => chmod("archive/tapes/{tape}", 0o000)
+    :linked_out => {
+      write_file("moved/{tape}", image_of(tape))
+      link(tape, "../../moved/{tape}")
+    }
+    :linked_out_to_nothing => link(tape, "../gone")
+    :cannot_be_looked_up => main_host().edit_disk(disk => disk.denied.push("archive/tapes/{tape}"))
+  }
 }
 
 fn files_in(folder: Str) -> List<Text> {
@@ -126,6 +163,14 @@ test "tapes that aren't mounted aren't called lost" with scenarios {
     // One tape shows that it's mounted, so the others are really missing.
     write_file("bare/tapes/B", "b")
     expect run_command(on_bare).stdout.starts_with("blocked c1\n  lost: a\n")
+  })
+}
+
+test "a tape that's unreadable, or linked out of tapes/, has the run refused" with scenarios {
+  with_archive("BG01: sky; CEL01: mio", "c1: sky mio", () => {
+    deny("CEL01", each(Denial.all))
+    expect run_command("{command} --space 100")
+      == CommandResult { exit_code: 2, stderr: "recall: archive/tapes/CEL01: access is denied\n" }
   })
 }
 
