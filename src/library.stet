@@ -46,6 +46,13 @@ pub fn Drive.load(edit self, label: Str) fails Fault | Interrupted | io.Error {
   claim if succeeds { @image is not none } else { @image is none }
   claim if fails Fault { Drive.use_arm.calls.size == 2 }
 
+  // Being denied access is never taken for a fault.
+  claim if fails Fault(_) {
+    every io.open failed e { e.reason is not :denied }
+  }
+
+  claim never uses files except [io.open]
+
   @use_arm()
   @spend(threading)
   @image = io.open("{@library.shelf}/{label}") catch e {
@@ -70,6 +77,17 @@ pub fn Drive.unload(edit self) fails Interrupted {
 // can't be trusted until it returns.
 pub fn Drive.read(edit self, file: File, offset: Size, keep: fn([u8]) fails io.Error)
     fails Fault | Interrupted | io.Error {
+  // Being denied access is never taken for a fault.
+  claim if fails Fault(_) {
+    every io.File.size failed e { e.reason is not :denied }
+  } except [keep]
+
+  claim if fails Fault(_) {
+    every io.File.read_exact failed e { e.reason is not :denied }
+  }
+
+  claim never uses files except [io.File.size, io.File.read_exact, keep]
+
   length = @tape().size() catch e { fail Fault.read_error(blame_tape(e)) }
   if offset > length - file.size { fail Fault.cut_short }
 

@@ -185,6 +185,59 @@ test "after a read error, the file comes from its duplicate" {
   expect summary.totals.tape_loads == 2 and summary.totals.failed_copies == 1
 }
 
+test "whenever tapes are denied, only damaged copies fail, and the next run finishes" (seed: u32) {
+  var rng = random.new(seed)
+  (tapes, shots) = (random_sketch(edit rng, 6, 5), random_sketch(edit rng, 6, 2))
+  readable = write_tapes(edit rng, tapes)
+  denied = List.filled_by(1 + rng.below(3), _ => "tapes/n{rng.below(6)}")
+  (delay, drives) = (rng.below(100) * 1s, 1 + rng.below(4))
+  (opened_before, first) = tasks.all(
+    () => {
+      _ = tasks.sleep(delay)
+      Fs.denied = denied
+      Disk.open.calls.size
+    },
+    () => worker_for(tapes, shots, speedup: 1).run(10, drives),
+  )
+
+  was_denied = Disk.open.calls[opened_before..].any(call => {
+    call.args.at is :path(path) and denied.has(path.display())
+  })
+
+  if was_denied {
+    expect denied.any(image => first.trouble == "{image}: access is denied")
+  } else {
+    expect first.trouble is none
+  }
+
+  expect staged_bytes() == 0 and Schedule.load_failed.calls.is_empty()
+  expect Schedule.read_failed.calls.all(call => call.args.fault is :wrong_checksum)
+
+  Fs.denied = []
+  second = worker_for(tapes, shots, speedup: 1).run(10, drives)
+  for at, (_, files) in lists_of(shots) {
+    expect second.outcomes[at].is_delivered() == files.all(file => readable.has(file))
+    expect (second.outcomes[at] is :delivered_earlier) == first.outcomes[at].is_delivered()
+  }
+}
+
+test "a read that's denied stops the run, and doesn't turn to the duplicate" {
+  for label in ["A", "B"] { Fs.write_file("tapes/{label}", "sky") }
+  worker = worker_for("A: sky; B: sky", "c1: sky", speedup: 1)
+  if each(true, false) {
+    Disk.size.answer_next(:failed(:denied))
+  } else {
+    Disk.read_at.answer_next(:failed(:denied))
+  }
+
+  // With too little space, the file is read only to check it.
+  (space, outcome) = each((3, Outcome.unfinished), (2, Outcome.blocked([:too_large(3)])))
+  summary = worker.run(space, 2)
+  expect summary.trouble == "tapes/A: access is denied" and summary.outcomes == [outcome]
+  expect summary.totals.tape_loads == 1 and summary.totals.failed_copies == 0
+  expect Fs.files.keys() == ["tapes/A", "tapes/B"]
+}
+
 test "trouble with the staging disk fails no copy, even if it shows only on closing a file" {
   Fs.write_file("tapes/A", "sky")
   worker = worker_for("A: sky", "c1: sky", speedup: 1)
