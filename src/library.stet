@@ -132,11 +132,11 @@ fn Drive.spend(edit self, time: Duration) fails Interrupted {
   if not tasks.yield_now() { fail Interrupted {} }
 }
 
-// Says what's wrong with a tape, or fails if the trouble is the worker's own.
+// Says what's wrong with a tape, or fails if the error says nothing about what's on it.
 fn blame_tape(e: io.Error) -> Text fails Interrupted | io.Error {
   match e.reason {
     :canceled => fail Interrupted {}
-    :too_many => fail e
+    :denied | :too_many => fail e
     else => "{e.reason}"
   }
 }

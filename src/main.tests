@@ -24,43 +24,32 @@ fn with_archive(tapes: Str, shots: Str, scene: fn()) {
   })
 }
 
-fn image_of(tape: Str) -> Text {
-  read_file("archive/tapes/{tape}") else panic("there's no such tape")
-}
-
 fn damage(tape: Str, file: Str) {
-  write_file("archive/tapes/{tape}", image_of(tape).replace(file, "?".repeat(file.size)))
-}
-
-fn chmod(path: Path, mode: Int) {
-  main_host().edit_disk(disk => {
-    with Fs, Disk, FileInfo, FileControl = edit disk {
-      file_details.chmod(path, mode) catch e { panic("{e}") }
-    }
-  })
-}
-
-fn link(tape: Str, target: Path) {
-  remove_file("archive/tapes/{tape}")
-  main_host().edit_disk(disk => {
-    with Fs, Disk, FileInfo, FileControl = edit disk {
-      file_details.make_symlink(target, "archive/tapes/{tape}") catch e { panic("{e}") }
-    }
-  })
+  image = read_file("archive/tapes/{tape}") else panic("there's no such tape")
+  write_file("archive/tapes/{tape}", image.replace(file, "?".repeat(file.size)))
 }
 
 type Denial = unreadable | linked_out | linked_out_to_nothing | cannot_be_looked_up
 
 fn deny(tape: Str, how: Denial) {
-  match how {
-    :unreadable => chmod("archive/tapes/{tape}", 0o000)
-    :linked_out => {
-      write_file("moved/{tape}", image_of(tape))
-      link(tape, "../../moved/{tape}")
+  image: Path = "archive/tapes/{tape}"
+  main_host().run_function(() => {
+    {
+      match how {
+        :unreadable => file_details.chmod(image, 0o000)
+        :linked_out | :linked_out_to_nothing => {
+          io.rename(image, "moved")
+          file_details.make_symlink(
+            if how is :linked_out { "../../moved" } else { "../gone" },
+            image,
+          )
+        }
+        :cannot_be_looked_up => main_host().edit_disk(disk => disk.denied.push(image.display()))
+      }
+    } catch e {
+      panic("{e}")
     }
-    :linked_out_to_nothing => link(tape, "../gone")
-    :cannot_be_looked_up => main_host().edit_disk(disk => disk.denied.push("archive/tapes/{tape}"))
-  }
+  })
 }
 
 fn files_in(folder: Str) -> List<Text> {
@@ -85,7 +74,7 @@ test "duplicates save what they can, and the report names all that's missing" wi
   with_archive(tapes, "c1: sky hero; c2: sky sea foe; c3: moon sky; c4: sky hero sea", () => {
     for file in ["sky", "sea", "foe"] { damage("A", file) }
     write_file("archive/tapes/B", "skyse")
-    main_host().edit_disk(disk => disk.denied = ["archive/tapes/C"])
+    remove_file("archive/tapes/C")
 
     result = run_command("{command} --space 9 --drives 3")
     expect result.exit_code == 1
@@ -95,7 +84,7 @@ test "duplicates save what they can, and the report names all that's missing" wi
         lost: sea
           A at 3: wrong checksum
           B at 3: the tape ends too soon
-          C at 0: the tape won't load (access is denied)
+          C at 0: the tape won't load (no such file or folder)
         lost: foe
           A at 10: wrong checksum
       blocked c3
@@ -104,7 +93,7 @@ test "duplicates save what they can, and the report names all that's missing" wi
         lost: sea
           A at 3: wrong checksum
           B at 3: the tape ends too soon
-          C at 0: the tape won't load (access is denied)
+          C at 0: the tape won't load (no such file or folder)
         too large: needs 10 bytes of staging space
       1 of 4 shots delivered, 3 tape loads, 5 failed copies
 
@@ -331,6 +320,25 @@ test "a full disk stops the run, and calls nothing lost" with scenarios {
     expect result.exit_code == 3 and result.stderr.contains("full")
     expect result.stdout == "unfinished c1\n0 of 1 shot delivered, 1 tape load, 0 failed copies\n"
     expect files_in("disk").is_empty() and files_in("out").is_empty()
+  })
+}
+
+test "a tape that's denied during a run stops it, and the next run finishes" with scenarios {
+  with_archive("A: a1 a2; B: b", "c1: a1; c2: a2 b", () => {
+    process = scenarios.start_command("{command} --space 1K --speedup 1 --drives 1")
+    expect process.wait_for_exit(30s) is none
+    deny("B", each(Denial.all))
+    expect process.wait_for_exit(1m) == 3
+    expect process.stderr().ends_with("recall: archive/tapes/B: access is denied\n")
+    expect process.stdout()
+      == "delivered c1\nunfinished c2\n1 of 2 shots delivered, 2 tape loads, 0 failed copies\n"
+    expect files_in("disk").is_empty() and files_in("out") == ["out/c1/a1"]
+
+    main_host().edit_disk(disk => disk.denied = [])
+    main_host().run_function(() => io.remove("archive/tapes/B") catch e { panic("{e}") })
+    write_file("archive/tapes/B", "b")
+    again = run_command("{command} --space 1K")
+    expect again.exit_code == 0 and again.stdout.starts_with("already delivered c1\ndelivered c2\n")
   })
 }
 
