@@ -1,6 +1,6 @@
 // What's to be recalled: the chosen shots, with their files looked up in the catalog.
 import csv
-import ./catalog { Catalog, FileId }
+import ./catalog { Catalog, FileId, TapeId }
 import ./rows { FilePath, Mistake, Name }
 
 pub type ShotId = index of Job.shots
@@ -43,3 +43,15 @@ fn look_up(catalog: Catalog, name: Str, paths: Set<Text>) -> Shot {
 }
 
 pub fn Job.shot_ids(self) -> List<ShotId> { List.filled_by(@shots.size, n => ShotId.at(@shots, n)) }
+
+// The tapes that have a copy of any listed file, in the catalog's order.
+pub fn Job.tapes(self) -> List<TapeId> {
+  var tapes = Set<TapeId>()
+  for shot in @shots {
+    for file in shot.files {
+      for location in @catalog.files[file].copies { _ = tapes.add(location.tape) }
+    }
+  }
+
+  tapes.keys().sorted()
+}

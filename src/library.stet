@@ -26,6 +26,9 @@ pub data Library {
   speedup: Speedup,
 }
 
+// A link at this path is followed only if it stays on the shelf. Any other is denied.
+pub fn Library.image_of(self, label: Str) -> Path { "{@shelf}/{label}" }
+
 // How many times faster than real hardware the library runs.
 pub type Speedup = Int where it >= 1
 
@@ -55,7 +58,7 @@ pub fn Drive.load(edit self, label: Str) fails Fault | Interrupted | io.Error {
 
   @use_arm()
   @spend(threading)
-  @image = io.open("{@library.shelf}/{label}") catch e {
+  @image = io.open(@library.image_of(label)) catch e {
     @use_arm()  // The tape goes back.
     fail Fault.unloadable(blame_tape(e))
   }

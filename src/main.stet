@@ -59,11 +59,19 @@ table Ending    | code: u8 {
 }
 
 data CannotStart { message: Text }
+data TapesDenied { errors: List<io.Error> }
 
 // How long a run has to clean up and report after a signal.
 const grace = 30s
 
 fn main() -> u8 {
+  // A run that's refused for its tapes has changed nothing on any disk.
+  claim if check_tapes failed _ {
+    not (Staging.open called or Outbox.open called or Worker.run called)
+  }
+
+  claim never uses files except [files.read, Staging.open, Outbox.open, Worker.run]
+
   options = cli.read<Options>("recall") catch e { return cli.report(e) }
   (exit_code, received) = sockets.until_signal([:int, :term, :hup], grace, () => recall(options))
   if received is some(signal) { Signals.exit_with_signal(signal) }
@@ -74,6 +82,10 @@ fn recall(options: Options) -> u8 {
   worker = prepare(options) catch e {
     return match e {
       CannotStart(reason) => complain(:not_started, reason.message)
+      TapesDenied(denied) => {
+        for error in denied.errors { _ = complain(:not_started, error.unquoted()) }
+        Ending.not_started.code
+      }
       io.Error(error) => complain(:not_started, error.unquoted())
     }
   }
@@ -103,14 +115,8 @@ fn read_job(options: Options) -> Job {
 
 fn prepare(options: Options) -> Worker {
   chosen = read_job(options)
-
-  // Without this, an archive that isn't mounted would have every file called lost.
-  shelf: Path = "{options.archive.path()}/tapes"
-  _ = io.Folder.open_to_read(shelf)
-  labels = chosen.catalog.tapes
-  if not labels.is_empty() and not labels.any(label => io.exists("{shelf}/{label}")) {
-    fail CannotStart { message: "{shelf.display()} has none of the catalog's tapes" }
-  }
+  library = Library { shelf: "{options.archive.path()}/tapes", speedup: options.speedup }
+  check_tapes(chosen, library)
 
   (staging, outbox) = (
     Staging.open(options.staging.path()),
@@ -122,10 +128,39 @@ fn prepare(options: Options) -> Worker {
   Worker {
     found: SideTable.filled_by(chosen.shots, shot => outbox.look_for(shot, chosen.catalog)),
     job: Frozen.of(chosen),
-    library: Library { shelf, speedup: options.speedup },
+    library,
     staging,
     outbox,
   }
+}
+
+// Refuses a run whose tapes are denied, or aren't mounted. It loads none of them.
+fn check_tapes(chosen: Job, library: Library) {
+  images = chosen.tapes().map(tape => library.image_of(chosen.catalog.tapes[tape]))
+
+  // If the shelf itself is denied, it's named too, since that's what has to be mended.
+  errors = ([library.shelf] + images).filter_map(path => denial_of(path))
+  if not errors.is_empty() { fail TapesDenied { errors } }
+
+  // Without this, an archive that isn't mounted would have every file called lost.
+  _ = io.Folder.open_to_read(library.shelf)
+  labels = chosen.catalog.tapes
+  if not labels.is_empty() and not labels.any(label => may_exist(library.image_of(label))) {
+    fail CannotStart { message: "{library.shelf.display()} has none of the catalog's tapes" }
+  }
+}
+
+// Any other error is left for whoever comes to use the file.
+fn denial_of(path: Path) -> io.Error? {
+  _ = io.open(path) catch e {
+    return if e.reason is :denied { e } else { none }
+  }
+
+  none
+}
+
+fn may_exist(path: Path) -> Bool {
+  io.exists(path) catch io.Error { reason: :denied, .. } { true }
 }
 
 fn complain(ending: Ending, message: Str) -> u8 {

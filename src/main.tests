@@ -1,5 +1,6 @@
 // These tests run the real main on a simulated machine.
 import file_details
+import random
 import sim
 import sockets { FakeSignals }
 import system { FakeDisk, FakeEnv }
@@ -155,11 +156,71 @@ test "tapes that aren't mounted aren't called lost" with scenarios {
   })
 }
 
+// A run names just these paths in the archive as denied, and doesn't even try to change the disk.
+fn expect_refusal(paths: [Text]) {
+  changes = main_host().edit_disk(disk => disk.changes_tried)
+  stderr = paths.map(path => "recall: archive/{path}: access is denied\n").join("")
+  expect run_command("{command} --space 100") == CommandResult { exit_code: 2, stderr }
+  expect main_host().edit_disk(disk => disk.changes_tried) == changes
+}
+
 test "a tape that's unreadable, or linked out of tapes/, has the run refused" with scenarios {
   with_archive("BG01: sky; CEL01: mio", "c1: sky mio", () => {
     deny("CEL01", each(Denial.all))
-    expect run_command("{command} --space 100")
-      == CommandResult { exit_code: 2, stderr: "recall: archive/tapes/CEL01: access is denied\n" }
+    expect_refusal(["tapes/CEL01"])
+  })
+}
+
+test "a run is refused for just the denied tapes that have a listed file" (seed: u32)
+    with scenarios {
+  var rng = random.new(seed)
+  (tapes, shots) = (sketch.random_sketch(edit rng, 6, 3), sketch.random_sketch(edit rng, 2, 2))
+  listed = sketch.lists_of(shots).flat_map(((_, files)) => files)
+  with_archive(tapes, shots, () => {
+    var named = List<Text>()
+    for (tape, files) in sketch.lists_of(tapes) {
+      if rng.below(3) > 0 { continue }
+      deny(tape, Denial.all[rng.below(Denial.all.size)])
+      if files.any(file => listed.has(file)) { named.push("tapes/{tape}") }
+    }
+
+    if named.is_empty() {
+      result = run_command("{command} --space 100")
+      cataloged = sketch.lists_of(tapes).flat_map(((_, files)) => files)
+      expect result.exit_code == if listed.all(file => cataloged.has(file)) { 0 } else { 1 }
+      expect result.stdout.ends_with(" 0 failed copies\n")
+    } else {
+      expect_refusal(named)
+    }
+  })
+}
+
+test "denied tapes are named in the catalog's order, even if none would be loaded" with scenarios {
+  with_archive("Z: x b; M: a b; U: x; A: a a", "c1: a; c2: a b", () => {
+    expect run_command("{command} --space 100").exit_code == 0
+    for left in ["disk/.recall-staging/0", "out/.recall-partial/a"] { write_file(left, "a") }
+    for tape in ["A", "U", "Z"] { deny(tape, :unreadable) }
+    expect_refusal(["tapes/Z", "tapes/A"])
+  })
+}
+
+test "an archive whose only tape is denied isn't taken for one with no tapes" with scenarios {
+  with_archive("A: a; B: b", "c1: a b", () => {
+    deny("A", each(Denial.all))
+    remove_file("archive/tapes/B")
+    expect_refusal(["tapes/A"])
+
+    write_file("shots.csv", sketch.shot_list_of("c1: b"))
+    result = run_command("{command} --space 100")
+    expect result.exit_code == 1 and result.stdout.starts_with("blocked c1\n  lost: b\n")
+  })
+}
+
+test "if tapes/ itself is denied, it's named before its tapes" with scenarios {
+  with_archive("A: a; B: b; C: c", "c1: c a", () => {
+    main_host()
+      .run_function(() => file_details.chmod("archive/tapes", 0o000) catch e { panic("{e}") })
+    expect_refusal(["tapes", "tapes/A", "tapes/C"])
   })
 }
 

@@ -13,7 +13,8 @@ recall() {
 expect_refusal() {
   recall
   diff /dev/null report
-  echo "recall: $image: access is denied" | diff - errors
+  # Stet's runtime adds a line of advice about links, which names no tape.
+  test "$(grep -v '^A link that points outside' errors)" = "recall: $image: access is denied"
   test "$code" = 2
   test ! -e disk
   test ! -e out
