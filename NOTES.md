@@ -1,26 +1,7 @@
 # Notes
 
 ## Open questions
-- **Does a begun shot that can never be delivered keep its files?** Read to the letter, a shared
-  file would stay forever once a shot that needs it has lost another file, and the disk would fill
-  up. Here such a shot is given up when each of its files is staged or lost, and from then on it
-  doesn't count as begun.
-- **Is it worth tape swaps to name every file that blocks a shot?** Here it is, so that the studio
-  learns in one run all that it has to find or redraw. The other files of a blocked shot are still
-  read, which can load a tape that no delivered shot needs.
-- **Should a retouched file's original be checked on tape?** A shot whose name is taken in the output
-  folder has the files that it lacks there read, and is listed with any that are lost. A file that is
-  there, whatever its bytes, isn't read for it, so a lost original may go unlisted. Checking those
-  too would reread every retouched shot on every run.
-- **What of a shot that's larger than the whole staging disk?** It can never be begun, so it's
-  listed as blocked, with the space that it needs.
-- **Should a tape's image be allowed to be a link out of tapes/?** Here it's denied, like an image
-  that the user may not read, and either counts as a tape that won't load. So a good file may be listed
-  as lost, with "access is denied". The run could stop instead, or be allowed to read outside the
-  archive.
-- **Should one shot that the output folder can't hold stop the run?** Here it does, as for a shot with
-  both `sky` and `Sky` on a disk that ignores case. The message names the file, and the later shots
-  wait until the list is mended. It could be listed as blocked instead.
+None.
 
 ## Rules that must always hold
 1. A shot is begun only when space is reserved for all its missing files, so the staging disk never
@@ -32,14 +13,29 @@
    listed with all that blocks it, apart from files that its folder already has.
 6. The arm moves one tape at a time, and a tape is in one drive at a time.
 7. A drive reads in tape order, and keeps its tape while a file is still wanted from it.
+8. Being denied access to a tape never fails a copy, so it never has a file called lost.
+9. A run that's refused for a denied tape has changed nothing on any disk.
 
 ## Other rules
-- A copy fails if its tape won't load, can't be read, ends too soon or has the wrong checksum. Neither
-  a failed copy nor a tape that won't load is tried again until the next run.
+- A copy fails if its tape won't load, can't be read, ends too soon or has the wrong checksum, unless
+  access was denied. Neither a failed copy nor a tape that won't load is tried again until the next run.
+- A tape is denied if the user may not read its image, or the image is a link that leads out of tapes/,
+  whether or not anything is at its end. That includes one that leaves and comes back, as `../tapes/X`
+  does. A link that stays inside tapes/ works.
+- A run is refused if a denied tape has a copy of any listed file, even if a duplicate would do or the
+  shot is already delivered. It loads no tape, and names each such tape once, in the catalog's order.
+  If tapes/ itself is denied, that's named first. No other denied tape stops a run.
+- A tape that's first denied during a run, in loading or reading, stops it as trouble with a disk does.
 - Trouble with the staging disk or the output folder stops the run, and never fails a copy. The shots
   that were left are listed as unfinished, and a blocked one's list may then be incomplete.
 - An archive is refused if its tapes/ folder is missing or has none of the catalog's tapes, so that one
-  that isn't mounted doesn't look lost.
+  that isn't mounted doesn't look lost. That holds even if the catalog has only one tape. A denied tape
+  counts as being there, and the refusal for denied tapes comes first.
+- A begun shot that loses a file is given up once each of its files is staged or lost, and frees its
+  space.
+- A blocked shot's other files are still read, even if that loads a tape that no delivered shot needs.
+- A shot that's larger than the staging disk is blocked, and listed with the space that it needs.
+- A shot that the output folder can't hold stops the run, with a message that names the file.
 - A file that isn't in the catalog blocks its shots, and is listed as not cataloged, not as lost.
 - A shared file that only later shots need is kept until its space is wanted, and may be read twice.
 - A drive starts another pass over its tape if shots that were begun later want files behind its head,
@@ -48,7 +44,9 @@
 - `--space` counts the files' bytes, and not the file system's overhead or the output folder. KB, MB
   and GB are powers of 1,000.
 - A shot whose name is taken in the output folder is never overwritten. It counts as delivered if all
-  its files there are right, whatever else is beside them, and is otherwise blocked.
+  its files there are right, whatever else is beside them, and is otherwise blocked. Then only the
+  files that its folder lacks are read for it, and not a retouched file's original. If that's found
+  lost for another shot, it's listed under both.
 - The worker keeps to `.recall-staging` on the staging disk, and puts a shot together in
   `.recall-partial` in the output folder. It empties both at the start. A second run on the same
   staging folder or output folder is refused, and so is a `.recall-staging` that's a link.

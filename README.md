@@ -34,8 +34,16 @@ error, and this report to standard output:
 | `--speedup N` | How many times faster than real hardware it runs (1000) |
 
 It exits with 0 if every shot is delivered, 1 if some are blocked, 2 if it couldn't start, and 3 if a
-disk failed or the report couldn't be written. After that, a Ctrl-C or a crash, run it again: shots
-that are already delivered are checked and skipped.
+disk failed, a tape was denied during the run or the report couldn't be written. After that, a Ctrl-C
+or a crash, run it again: shots that are already delivered are checked and skipped.
+
+A tape is denied if you may not read its image, or the image is a link that leads out of tapes/. If
+denied tapes have a copy of any listed file, the run doesn't start, and names them all:
+
+    recall: demo/archive/tapes/CEL01: access is denied
+
+The output folder has to be able to hold every shot. One that it can't, such as a shot with both `sky`
+and `Sky` on a disk that ignores case, stops the run with a message that names the file.
 
 ## How sure it is
 
@@ -58,7 +66,10 @@ do to a tape or a disk is only tested.
   failed read, another copy is queued unless the file is lost. A tape that won't load isn't ordered
   again. That a drive reads the right bytes, and tells a fault from a full disk or a Ctrl-C, is only
   tested.
-- *Whole shots.* A shot is handed off only when all its files are staged. A folder gets a shot's name,
+- *Denied tapes.* A load or a read that's denied access never ends in a fault, so no copy
+  fails for it. A run that's refused for its tapes makes no call that changes a file or a folder.
+  Which tapes have a run refused, and that a later denial stops it, are only tested.
+ A shot is handed off only when all its files are staged. A folder gets a shot's name,
   or counts as already delivered, only if every file on the list is cataloged and has passed its
   check there. The check itself, of size and SHA-256, is only tested, as is carrying each shot's
   result to its line of the report.

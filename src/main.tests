@@ -433,3 +433,91 @@ test "whatever fails, no shot is half delivered, and another run finishes the jo
     expect files_in("disk").is_empty()
   })
 }
+
+// The report of a run with one drive, in which some shot is blocked.
+fn blocked_report(space: Int) -> Text {
+  result = run_command("{command} --space {space} --drives 1")
+  expect result.exit_code == 1
+  result.stdout
+}
+
+test "a missing tape fails its copies, and the run goes on" with scenarios {
+  with_archive("A: sky; B: cel", "c1: sky; c2: cel", () => {
+    remove_file("archive/tapes/A")
+    expect blocked_report(space: 100) == """
+      blocked c1
+        lost: sky
+          A at 0: the tape won't load (no such file or folder)
+      delivered c2
+      1 of 2 shots delivered, 2 tape loads, 1 failed copy
+
+      """
+  })
+}
+
+test "an archive whose one tape is missing is refused" with scenarios {
+  with_archive("A: sky", "c1: sky", () => {
+    write_file("archive/tapes/OTHER", "sky")
+    remove_file("archive/tapes/A")
+    expect run_command("{command} --space 100") == CommandResult {
+      exit_code: 2,
+      stderr: "recall: archive/tapes has none of the catalog's tapes\n",
+    }
+  })
+}
+
+test "a begun shot that loses a file frees its space for the next" with scenarios {
+  with_archive("A: sky cel cat", "c1: sky cel; c2: sky cat", () => {
+    damage("A", "cel")
+    expect blocked_report(space: 6) == """
+      blocked c1
+        lost: cel
+          A at 3: wrong checksum
+      delivered c2
+      1 of 2 shots delivered, 1 tape load, 1 failed copy
+
+      """
+  })
+}
+
+test "a shot that's too large is blocked, and all its files are still read" with scenarios {
+  with_archive("A: sky; B: cel", "c1: sky cel", () => {
+    damage("A", "sky")
+    damage("B", "cel")
+    expect blocked_report(space: 5) == """
+      blocked c1
+        lost: sky
+          A at 0: wrong checksum
+        lost: cel
+          B at 0: wrong checksum
+        too large: needs 6 bytes of staging space
+      0 of 1 shot delivered, 2 tape loads, 2 failed copies
+
+      """
+  })
+}
+
+test "a retouched file's original is listed as lost only if another shot reads it" with scenarios {
+  with_archive("A: sky", "c1: sky", () => {
+    damage("A", "sky")
+    write_file("out/c1/sky", "retouched")
+    taken = "blocked c1\n  name taken: the output folder has something else by this name\n"
+    expect blocked_report(space: 100)
+      == "{taken}0 of 1 shot delivered, 0 tape loads, 0 failed copies\n"
+
+    write_file("shots.csv", sketch.shot_list_of("c1: sky; c2: sky"))
+    lost = "  lost: sky\n    A at 0: wrong checksum\n"
+    expect blocked_report(space: 100)
+      == "{taken}{lost}blocked c2\n{lost}0 of 2 shots delivered, 1 tape load, 1 failed copy\n"
+  })
+}
+
+test "a shot that the output folder can't hold stops the run, which names the file" with scenarios {
+  with_archive("A: sky Sky", "c1: sky Sky", () => {
+    main_host().edit_disk(disk => disk.ignores_case = true)
+    result = run_command("{command} --space 100")
+    expect result.exit_code == 3 and result.stderr.contains("recall: out/.recall-partial/Sky: ")
+    expect result.stdout == "unfinished c1\n0 of 1 shot delivered, 1 tape load, 0 failed copies\n"
+    expect files_in("out").is_empty()
+  })
+}
