@@ -10,30 +10,48 @@ None.
 3. A file is called lost only after every cataloged copy has failed.
 4. A delivered shot is whole: it has every file on its list, with the bytes that were archived.
 5. No shot is forgotten. Each one that can be restored is delivered, and each of the others is
-   listed with all that blocks it, apart from files that its folder already has.
+   listed with all that holds it back, apart from files that its folder already has.
 6. The arm moves one tape at a time, and a tape is in one drive at a time.
 7. A drive reads in tape order, and keeps its tape while a file is still wanted from it.
-8. Being denied access to a tape never fails a copy, so it never has a file called lost.
+8. A tape that's denied or busy never fails a copy, so it never has a file called lost.
 9. A run that's refused for a denied tape has changed nothing on any disk.
+10. An away tape is never loaded. Its copies never fail, so a file with one is never called lost.
+11. The tapes to fetch have a copy of every awaited file, and none of them could be left out.
+12. A waiting shot never keeps another from being delivered.
 
 ## Other rules
 - A copy fails if its tape won't load, can't be read, ends too soon or has the wrong checksum, unless
-  access was denied. Neither a failed copy nor a tape that won't load is tried again until the next run.
+  the tape was denied or busy. Neither a failed copy nor a tape that won't load is tried again until
+  the next run.
 - A tape is denied if the user may not read its image, or the image is a link that leads out of tapes/,
   whether or not anything is at its end. That includes one that leaves and comes back, as `../tapes/X`
   does. A link that stays inside tapes/ works.
 - A run is refused if a denied tape has a copy of any listed file, even if a duplicate would do or the
   shot is already delivered. It loads no tape, and names each such tape once, in the catalog's order.
   If tapes/ itself is denied, that's named first. No other denied tape stops a run.
-- A tape that's first denied during a run, in loading or reading, stops it as trouble with a disk does.
+- A tape that's busy or first denied during a run, in loading or reading, stops it as trouble with a disk
+  does. That holds even if it was wanted only to check a blocked or waiting shot's files.
 - Trouble with the staging disk or the output folder stops the run, and never fails a copy. The shots
   that were left are listed as unfinished, and a blocked one's list may then be incomplete.
 - An archive is refused if its tapes/ folder is missing or has none of the catalog's tapes, so that one
   that isn't mounted doesn't look lost. That holds even if the catalog has only one tape. A denied tape
   counts as being there, and the refusal for denied tapes comes first.
-- A begun shot that loses a file is given up once each of its files is staged or lost, and frees its
-  space.
-- A blocked shot's other files are still read, even if that loads a tape that no delivered shot needs.
+- Neither refusal looks at an away tape, even if its image is there. If all the tapes are away, the run
+  goes ahead, so long as tapes/ exists and isn't denied.
+- A vault.csv that can't be read, has a mistake or names a tape that isn't cataloged stops the run before
+  it begins, and is named. That includes one with no header, and a link with nothing at its end.
+- A shot that's known to need a file in the vault takes no space. That includes a file whose other
+  copies are on tapes that have already failed to load.
+- A blocked shot's files in the vault come after its lost ones and before `too large`. If its name is
+  taken, they're listed just when lost ones would be. An already delivered shot never waits.
+- The tapes to fetch are taken one at a time, each with the most awaited files that no earlier one has.
+  A tie goes to the catalog's first. Then, from the last to the first, any whose awaited files are all on
+  others that remain is dropped. The rest are printed in the order taken.
+- A run that stops early prints no `fetch` lines, and lists as unfinished the shots that would be waiting.
+- A begun shot with a file that's lost or in the vault is given up once each of its files is staged, lost
+  or in the vault, and frees its space.
+- A blocked or waiting shot's other files are still read, even if that loads a tape that no delivered
+  shot needs.
 - A shot that's larger than the staging disk is blocked, and listed with the space that it needs.
 - A shot that the output folder can't hold stops the run, with a message that names the file.
 - A file that isn't in the catalog blocks its shots, and is listed as not cataloged, not as lost.
@@ -53,7 +71,7 @@ None.
 - After a signal, a run has 30 s to clean up and report. Otherwise the report waits for its reader.
 - Once a run has ended and cleaned up, a power cut brings back no staged file.
 - Shots are reported in the shot list's order. A repeated row counts once, and other columns are
-  ignored. Any mistake in either CSV file stops the run before it begins, including copies of a file
+  ignored. Any mistake in any CSV file stops the run before it begins, including copies of a file
   that differ in size or checksum.
 - Names are compared exactly, and can't have control characters. A shot's or a tape's can't have a
   slash or start with a dot, and a file's path can't leave its shot's folder.
