@@ -49,9 +49,9 @@ pub fn Drive.load(edit self, label: Str) fails Fault | Interrupted | io.Error {
   claim if succeeds { @image is not none } else { @image is none }
   claim if fails Fault { Drive.use_arm.calls.size == 2 }
 
-  // Being denied access is never taken for a fault.
+  // A tape that's denied or busy is never taken for a faulty one.
   claim if fails Fault(_) {
-    every io.open failed e { e.reason is not :denied }
+    every io.open failed e { e.reason is not :denied | :busy }
   }
 
   claim never uses files except [io.open]
@@ -80,13 +80,13 @@ pub fn Drive.unload(edit self) fails Interrupted {
 // can't be trusted until it returns.
 pub fn Drive.read(edit self, file: File, offset: Size, keep: fn([u8]) fails io.Error)
     fails Fault | Interrupted | io.Error {
-  // Being denied access is never taken for a fault.
+  // A tape that's denied or busy is never taken for a faulty one.
   claim if fails Fault(_) {
-    every io.File.size failed e { e.reason is not :denied }
+    every io.File.size failed e { e.reason is not :denied | :busy }
   } except [keep]
 
   claim if fails Fault(_) {
-    every io.File.read_exact failed e { e.reason is not :denied }
+    every io.File.read_exact failed e { e.reason is not :denied | :busy }
   }
 
   claim never uses files except [io.File.size, io.File.read_exact, keep]
@@ -139,7 +139,7 @@ fn Drive.spend(edit self, time: Duration) fails Interrupted {
 fn blame_tape(e: io.Error) -> Text fails Interrupted | io.Error {
   match e.reason {
     :canceled => fail Interrupted {}
-    :denied | :too_many => fail e
+    :denied | :busy | :too_many => fail e
     else => "{e.reason}"
   }
 }

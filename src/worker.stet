@@ -37,8 +37,8 @@ pub data Worker {
   outbox: Outbox,
 }
 
-// Works until every shot is delivered or blocked, or until a disk fails, a tape is denied or the
-// task is canceled.
+// Works until every shot is delivered or blocked, or until a disk fails, a tape is denied or
+// busy, or the task is canceled.
 pub fn Worker.run(self, space: Size, drives: Int) -> Summary {
   claim before Scheduler.new(_, _, given, _) { given == space }
 

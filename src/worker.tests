@@ -238,6 +238,23 @@ test "a read that's denied stops the run, and doesn't turn to the duplicate" {
   expect Fs.files.keys() == ["tapes/A", "tapes/B"]
 }
 
+test "a tape that's busy in loading or reading stops the run, and fails no copy" {
+  for label in ["A", "B"] { Fs.write_file("tapes/{label}", "sky") }
+  worker = worker_for("A: sky; B: sky", "c1: sky", speedup: 1)
+  match each(0..3) {
+    0 => Disk.open.answer_next(:failed(:busy))
+    1 => Disk.size.answer_next(:failed(:busy))
+    else => Disk.read_at.answer_next(:failed(:busy))
+  }
+
+  // With too little space, the file is read only to check it.
+  (space, outcome) = each((3, Outcome.unfinished), (2, Outcome.blocked([:too_large(3)])))
+  summary = worker.run(space, 2)
+  expect summary.trouble == io.error("tapes/A", :busy).unquoted() and summary.outcomes == [outcome]
+  expect summary.totals.tape_loads == 1 and summary.totals.failed_copies == 0
+  expect Fs.files.keys() == ["tapes/A", "tapes/B"]
+}
+
 test "trouble with the staging disk fails no copy, even if it shows only on closing a file" {
   Fs.write_file("tapes/A", "sky")
   worker = worker_for("A: sky", "c1: sky", speedup: 1)
