@@ -13,7 +13,8 @@ pub data File { path: Text, size: Size, sha256: List<u8>, copies: List<Location>
 
 pub type Catalog {
   pub readonly files: List<File> = [],
-  pub readonly tapes: List<Text> = [],  // their labels
+  pub readonly tapes: List<Text> = [],     // their labels
+  pub readonly away: Set<TapeId> = Set(),  // the tapes that are in the vault
   file_ids: Map<Text, FileId> = Map(),
   tape_ids: Map<Text, TapeId> = Map(),
 }
@@ -22,10 +23,21 @@ pub type Catalog {
 data Row { file: FilePath, size: Size, sha256: Text, tape: Name, offset: Size }
 Row is csv.Csv
 
+// One tape that's away.
+data VaultRow { tape: Name }
+VaultRow is csv.Csv
+
 pub fn parse(text: Str) -> Catalog {
   var catalog = Catalog {}
   rows.each_row<Row>(text, row => catalog.add(row))
   catalog
+}
+
+pub fn Catalog.mark_away(edit self, vault_list: Str) {
+  rows.each_row<VaultRow>(vault_list, row => {
+    tape = @tape_ids.get(row.tape) else fail Mistake { message: "{row.tape} isn't in the catalog" }
+    _ = @away.add(tape)
+  })
 }
 
 pub fn Catalog.find(self, path: Str) -> FileId? { @file_ids.get(path) }

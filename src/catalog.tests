@@ -44,6 +44,14 @@ test "a name is no longer than a file system allows" {
   expect mistake_in("bg/{"a".repeat(256)},5,{sum},A,0").contains("must be a relative path")
 }
 
+test "the vault's list may have repeated rows, blank lines and other columns" {
+  var catalog = parse("{header}sky,5,{sum},A,0\nsky,5,{sum},B,0\nsky,5,{sum},C,0\n")
+  catalog.mark_away(
+    each("tape\nC\nA\nC", "\u{feff}tape\r\nC\r\n\r\nA\r\n\r\n", "box,tape\n1,C\n,A\n")
+  )
+  expect catalog.away.map(tape => "{catalog.tapes[tape]}") == ["C", "A"]
+}
+
 expect mistake_in("背景/空 1.tga,0,{sum},A,0") == "no mistake"
 expect mistake_in("sky,5,abcd,A,0") == "line 2: sha256 must be 64 hex digits"
 expect parse("") fails Mistake { message: "line 1: there's no column called file" }

@@ -18,7 +18,7 @@ import ./worker { Worker }
 
 // Restores animated shots from archive tapes.
 data Options {
-  archive: cli.File,        // the folder that has catalog.csv and tapes/
+  archive: cli.File,        // the folder that has catalog.csv, tapes/ and any vault.csv
   shots: cli.File,          // a CSV file with the columns shot and file
   staging: cli.File,        // a folder on the staging disk
   space: Space,             // how much may be staged at once, such as 500MB or 2GiB
@@ -104,8 +104,16 @@ fn recall(options: Options) -> u8 {
 
 fn read_job(options: Options) -> Job {
   catalog_path: Path = "{options.archive.path()}/catalog.csv"
-  archive = catalog.parse(io.read_text(catalog_path)) catch rows.Mistake(mistake) {
+  var archive = catalog.parse(io.read_text(catalog_path)) catch rows.Mistake(mistake) {
     fail CannotStart { message: "{catalog_path.display()}: {mistake.message}" }
+  }
+
+  // Only a missing name means that no tape is away. A link to nothing is a list that can't be read.
+  vault_path: Path = "{options.archive.path()}/vault.csv"
+  if io.stat_no_follow(vault_path) is not none {
+    archive.mark_away(io.read_text(vault_path)) catch rows.Mistake(mistake) {
+      fail CannotStart { message: "{vault_path.display()}: {mistake.message}" }
+    }
   }
 
   job.parse(archive, io.read_text(options.shots.path())) catch rows.Mistake(mistake) {

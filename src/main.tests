@@ -521,3 +521,36 @@ test "a shot that the output folder can't hold stops the run, which names the fi
     expect files_in("out").is_empty()
   })
 }
+
+test "a mistake in vault.csv has the run refused" with scenarios {
+  with_archive("A: sky; V01: sky", "c1: sky", () => {
+    (list, mistake) = each(
+      ("tape\nVO1\n", "line 2: VO1 isn't in the catalog"),
+      ("tape\nV01\nv01\n", "line 3: v01 isn't in the catalog"),
+      ("V01\n", "line 1: there's no column called tape"),
+      ("", "line 1: there's no column called tape"),
+    )
+
+    write_file("archive/vault.csv", list)
+    expect run_command("{command} --space 100")
+      == CommandResult { exit_code: 2, stderr: "recall: archive/vault.csv: {mistake}\n" }
+  })
+}
+
+test "a vault.csv that can't be read isn't taken for an empty vault" with scenarios {
+  with_archive("A: sky", "c1: sky", () => {
+    match each(0..4) {
+      0 => write_file("archive/vault.csv/tape", "")
+      1 => write_file("archive/vault.csv", [u8(0xff)])
+      2 => main_host().edit_disk(disk => disk.denied.push("archive/vault.csv"))
+      else => main_host().run_function(() => {
+        file_details.make_symlink("gone", "archive/vault.csv") catch e { panic("{e}") }
+      })
+    }
+
+    changes = main_host().edit_disk(disk => disk.changes_tried)
+    result = run_command("{command} --space 100")
+    expect result.exit_code == 2 and result.stderr.starts_with("recall: archive/vault.csv: ")
+    expect main_host().edit_disk(disk => disk.changes_tried) == changes
+  })
+}

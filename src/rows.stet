@@ -1,4 +1,4 @@
-// What the catalog and the shot list share: CSV rows, and the names that appear in them.
+// What the input files share: CSV rows, and the names that appear in them.
 import csv
 
 // A mistake in one of the input files.
