@@ -42,6 +42,11 @@ pub fn Catalog.mark_away(edit self, vault_list: Str) {
 
 pub fn Catalog.find(self, path: Str) -> FileId? { @file_ids.get(path) }
 
+// The file's copies on tapes that aren't away.
+pub fn Catalog.copies_on_site(self, file: FileId) -> List<Location> {
+  @files[file].copies.filter(location => not @away.has(location.tape))
+}
+
 fn Catalog.add(edit self, row: Row) {
   sha256 = parse_sha256(row.sha256) else fail Mistake { message: "sha256 must be 64 hex digits" }
   if not @tape_ids.has(row.tape) {

@@ -1,5 +1,5 @@
-// Decides which copy of a file to try next, and when the file is lost.
-import ./catalog { File, Location }
+// Decides which copy of a file to try next, and when the file is lost or in the vault.
+import ./catalog { File, Location, TapeId }
 
 // Why a copy couldn't be read.
 pub type Fault = unloadable(Text) | read_error(Text) | cut_short | wrong_checksum
@@ -23,15 +23,25 @@ pub type Loss { pub readonly file: File, pub readonly faults: Faults }
   // A file is called lost only after every cataloged copy has failed.
   claim every location in @file.copies { @faults.has(location) }
 
-pub type Verdict = try_copy(Location) | lost(Loss)
+// The file has a copy on an away tape, and all its copies on other tapes have failed.
+pub spec fn is_in_vault(file: File, faults: Faults, away: Set<TapeId>) -> Bool {
+  (any location in file.copies { away.has(location.tape) })
+    and every location in file.copies { away.has(location.tape) or faults.has(location) }
+}
 
-// Picks the cheapest copy that hasn't failed.
-pub fn choose(file: File, faults: Faults, cost: fn(Location) -> Int) -> Verdict {
+pub type Verdict = try_copy(Location) | in_vault | lost(Loss)
+
+// Picks the cheapest copy that isn't away and hasn't failed.
+pub fn choose(file: File, faults: Faults, away: Set<TapeId>, cost: fn(Location) -> Int) -> Verdict {
   claim match result {
-    :try_copy(location) => file.copies.has(location) and not faults.has(location)
+    :try_copy(location) =>
+      file.copies.has(location) and not faults.has(location) and not away.has(location.tape)
+    :in_vault => is_in_vault(file, faults, away)
     :lost(loss) => loss.file == file and loss.faults == faults
   }
 
-  untried = file.copies.filter(location => not faults.has(location))
-  if untried.min_by(cost) is some(best) { :try_copy(best) } else { :lost(Loss { file, faults }) }
+  untried = file.copies.filter(location => not faults.has(location) and not away.has(location.tape))
+  if untried.min_by(cost) is some(best) { return :try_copy(best) }
+  if file.copies.any(location => away.has(location.tape)) { return :in_vault }
+  :lost(Loss { file, faults })
 }

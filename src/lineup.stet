@@ -3,7 +3,7 @@
 // A tape is *active* if it's in a drive or about to be. The next shot is one that adds the fewest
 // tapes to the active ones, so the shots that share tapes are on the staging disk together.
 import sorted { SortedSet }
-import ./catalog { File, FileId, Location, TapeId }
+import ./catalog { FileId, Location, TapeId }
 import ./job { Job, ShotId }
 
 type Tape {
@@ -78,14 +78,15 @@ fn Lineup.add(edit self, job: Job, shot: ShotId, position: Size) {
 // The tapes that a shot is expected to need, and the median offset of its files. A mean would be
 // pulled away from the shot's own drawings by shared artwork that's stored elsewhere.
 fn Lineup.place_of(self, job: Job, shot: ShotId) -> (List<TapeId>, Size) {
-  locations = job.shots[shot].files.map(file => @expected_copy(job.catalog.files[file]))
+  locations = job.shots[shot].files.filter_map(file => @expected_copy(job, file))
   if locations.is_empty() { return ([], 0) }
   offsets = locations.map(location => location.offset).sorted()
   (Set.of(locations.map(location => location.tape)).keys().sorted(), offsets[offsets.size / 2])
 }
 
-fn Lineup.expected_copy(self, file: File) -> Location {
-  file.copies.min_by(location => @rank(location.tape)) else panic("a catalog's row is a copy")
+// Returns none if all the file's copies are away.
+fn Lineup.expected_copy(self, job: Job, file: FileId) -> Location? {
+  job.catalog.copies_on_site(file).min_by(location => @rank(location.tape))
 }
 
 // Ranks the tapes so that few of them supply all the files, by greedy set cover: each next tape has
@@ -96,7 +97,7 @@ fn rank_tapes(job: Job, shots: [ShotId]) -> SideTable<TapeId, Size> {
 
   var files_on = SideTable<TapeId, List<FileId>>.filled(job.catalog.tapes, [])
   for file in uncovered {
-    for location in job.catalog.files[file].copies { files_on[location.tape].push(file) }
+    for location in job.catalog.copies_on_site(file) { files_on[location.tape].push(file) }
   }
 
   var gains = SideTable<TapeId, Int>.filled_by(files_on.items, files => files.size)
@@ -106,7 +107,7 @@ fn rank_tapes(job: Job, shots: [ShotId]) -> SideTable<TapeId, Size> {
     ranks[unranked[best]] = job.catalog.tapes.size - unranked.size
     for file in files_on[unranked.remove(best)] {
       if not uncovered.swap_remove(file) { continue }
-      for location in job.catalog.files[file].copies { gains[location.tape] -= 1 }
+      for location in job.catalog.copies_on_site(file) { gains[location.tape] -= 1 }
     }
   }
 

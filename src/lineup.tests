@@ -34,3 +34,16 @@ test "one tape that has everything is preferred to two, until it has to be avoid
   lineup.avoid(job, TapeId(2))
   expect [0, 1, 2].map(n => lineup.demand(TapeId(n))) == [1, 1, 0]
 }
+
+test "shots are lined up by the tapes that aren't away, even once one has to be avoided" {
+  job = job_of(
+    "All: a1 b1 a2 b2 v; A: a1 a2; B: b1 b2",
+    "w: a1; x: b1 v; y: a2; z: b2",
+    away: "All",
+  )
+  var lineup = Lineup(job, job.shot_ids())
+  expect turns(job, lineup) == "w y x z"
+
+  lineup.avoid(job, TapeId(1))
+  expect lineup.demand(TapeId(0)) == 0
+}

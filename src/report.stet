@@ -1,5 +1,6 @@
 // The list of delivered shots, and of what blocks the others.
-import ./copies { Loss }
+import ./catalog { File, FileId }
+import ./copies { Faults, Loss }
 import ./job { Job }
 
 pub data Summary {
@@ -11,7 +12,15 @@ pub data Summary {
 pub type Outcome = delivered | delivered_earlier | blocked(List<Blocker>) | unfinished
 
 // Why a shot can't be delivered.
-pub type Blocker = lost(Loss) | uncataloged(path: Text) | too_large(bytes: i128) | name_taken
+pub type Blocker =
+  | lost(Loss)
+  | in_vault(VaultFile)
+  | uncataloged(path: Text)
+  | too_large(bytes: i128)
+  | name_taken
+
+// A file that's in the vault, with the faults of its copies that aren't away.
+pub data VaultFile { file: FileId, faults: Faults }
 
 // A failed copy counts even if a duplicate saved the file.
 pub data Totals { tape_loads: Size, failed_copies: Size }
@@ -42,12 +51,18 @@ fn explain(job: Job, blocker: Blocker) -> Text {
     :name_taken => "  name taken: the output folder has something else by this name\n"
     :too_large(bytes) => "  too large: needs {bytes} bytes of staging space\n"
     :uncataloged(path) => "  not cataloged: {path}\n"
-    :lost(loss) => {
-      copies = loss.file.copies.map(at => {
-        "    {job.catalog.tapes[at.tape]} at {at.offset}: {loss.faults[at]}\n"
-      })
-
-      "  lost: {loss.file.path}\n{copies.join("")}"
-    }
+    :lost(loss) => "  lost: {list_copies(job, loss.file, loss.faults)}"
+    :in_vault(VaultFile { file, faults }) =>
+      "  in the vault: {list_copies(job, job.catalog.files[file], faults)}"
   }
+}
+
+// The file's path, and then a line for each of its copies.
+fn list_copies(job: Job, file: File, faults: Faults) -> Text {
+  lines = file.copies.map(at => {
+    reason = if job.catalog.away.has(at.tape) { "away" } else { "{faults[at]}" }
+    "    {job.catalog.tapes[at.tape]} at {at.offset}: {reason}\n"
+  })
+
+  "{file.path}\n{lines.join("")}"
 }

@@ -9,17 +9,17 @@ import ./dispatcher { Dispatcher, DriveId, Request, Swap }
 import ./job { Job, ShotId }
 import ./ledger { Ledger }
 import ./lineup { Lineup }
-import ./report { Blocker, Outcome, Totals }
+import ./report { Blocker, Outcome, Totals, VaultFile }
 
 // Work for a drive. A file that no begun shot needs has no space, so it's read without being kept,
-// just to learn whether it's lost.
+// just to learn whether it's lost or in the vault.
 pub type Order = swap(Swap) | read(Read) | stop
 pub data Read { file: FileId, location: Location, is_kept: Bool }
 
 // Work on the staging disk. `caught_up` says that it has just run out, so drives may now swap.
 pub type Chore = hand_off(ShotId) | remove(List<FileId>) | caught_up | stop
 
-type FileState = on_tape | queued(Location) | reading(Read) | staged | lost(Box<Loss>)
+type FileState = on_tape | queued(Location) | reading(Read) | staged | in_vault | lost(Box<Loss>)
 
 type Progress {
   state: FileState = :on_tape,
@@ -40,7 +40,7 @@ pub type Scheduler {
   open_requests: Size = 0,  // how many files are :queued or :reading
   unloadable: Map<TapeId, Fault> = Map(),
   awaiting: Map<ShotId, Set<FileId>> = Map(),  // the files that each begun shot is waiting for
-  settled: Deque<ShotId> = Deque(),            // begun shots whose files are all staged or lost
+  settled: Deque<ShotId> = Deque(),            // begun shots that are waiting for no file
   handing_off: ShotId? = none,
   // The staged files that no begun shot needs, by `turns_left`. Keeping them saves swaps.
   spare: SortedMap<(Size, FileId), ()> = SortedMap.new(),
@@ -62,7 +62,7 @@ pub type Scheduler {
       and listed.uncataloged.is_empty()
   }
 
-  // It's waiting until each of them is staged or lost, and then it's settled, once.
+  // It's waiting until each of them is staged, in the vault or lost, and then it's settled, once.
   claim every shot, missing in @awaiting {
     @ledger.begun.get(shot) is some(files)
       and every file in files { missing.has(file) or is_settled(state_of(@files, file)) }
@@ -144,7 +144,7 @@ spec fn keeps_all_on_disk(files: Map<FileId, Progress>, earlier: Map<FileId, Pro
   }
 }
 
-spec fn is_settled(state: FileState) -> Bool { state is :staged | :lost(_) }
+spec fn is_settled(state: FileState) -> Bool { state is :staged | :in_vault | :lost(_) }
 
 spec fn is_ready_to_end(ledger: Ledger, files: Map<FileId, Progress>, shot: ShotId) -> Bool {
   ledger.begun.get(shot) is some(needed)
@@ -164,12 +164,12 @@ spec fn Scheduler.is_spare(self, file: FileId) -> Bool {
   state_of(@files, file) is :staged and not @ledger.is_needed(file)
 }
 
-// Whether the file is neither staged nor lost, and no drive is going to read it.
+// Whether the file isn't settled, and no drive is going to read it.
 spec fn Scheduler.lacks_a_copy(self, file: FileId) -> Bool {
   match state_of(@files, file) {
     :on_tape | :reading(_) => true
     :queued(location) => @unloadable.has(location.tape)
-    :staged | :lost(_) => false
+    :staged | :in_vault | :lost(_) => false
   }
 }
 
@@ -272,8 +272,9 @@ pub fn Scheduler.read_succeeded(edit self, read: Read) {
 pub fn Scheduler.read_failed(edit self, read: Read, fault: Fault) {
   require @is_under_way(read)
 
-  // It turns to another copy unless the file is lost, and no other file leaves the disk.
-  claim state_of(@files, read.file) is :lost(_)
+  // It turns to another copy unless the file is in the vault or lost, and no other file leaves the
+  // disk.
+  claim state_of(@files, read.file) is :in_vault | :lost(_)
     or (state_of(@files, read.file) is :queued(next) and next != read.location)
   claim every other: FileId {
     other == read.file or identical(state_of(@files, other), state_of(old @files, other))
@@ -375,8 +376,16 @@ pub fn Scheduler.blockers(self, shot: ShotId) -> List<Blocker> {
     }
   }
 
+  for file in @vault_files(shot) { blockers.push(:in_vault(file)) }
   if bytes > @ledger.capacity { blockers.push(:too_large(bytes)) }
   blockers
+}
+
+fn Scheduler.vault_files(self, shot: ShotId) -> List<VaultFile> {
+  @job.shots[shot].files.filter_map(file => {
+    progress = try @files.get(file)
+    if progress.state is :in_vault { VaultFile { file, faults: progress.faults } } else { none }
+  })
 }
 
 fn Scheduler.is_finished(self) -> Bool {
@@ -396,12 +405,14 @@ fn Scheduler.is_whole(self, shot: ShotId) -> Bool {
   @job.shots[shot].files.all(file => @files[file].state is :staged)
 }
 
-// Gives a waiting shot its turn, or returns false if it has to wait for space. A shot that's known
-// to be blocked takes no space. Its files are only read to find out what else it lacks.
+// Gives a shot its turn, or returns false if it has to wait for space. A shot that's known to be
+// blocked, or to need a file in the vault, takes no space. Its files are only read to find out what
+// else it lacks.
 fn Scheduler.try_turn(edit self, shot: ShotId) -> Bool {
   claim keeps_all_on_disk(@files, old @files)
 
   files = copy @job.shots[shot].files
+  @find_vault_files(files)
   is_blocked = not @blockers(shot).is_empty()
   if not is_blocked and not @ledger.try_begin(shot, files) { return false }
 
@@ -434,6 +445,19 @@ fn Scheduler.try_turn(edit self, shot: ShotId) -> Bool {
   true
 }
 
+// Records the files that can be told to be in the vault without trying a tape.
+fn Scheduler.find_vault_files(edit self, files: [FileId]) {
+  for file in files {
+    if @needs_away_tape(file) { @request(file) }
+  }
+}
+
+fn Scheduler.needs_away_tape(self, file: FileId) -> Bool {
+  locations = @job.catalog.files[file].copies
+  locations.any(at => @job.catalog.away.has(at.tape))
+    and locations.all(at => @job.catalog.away.has(at.tape) or @unloadable.has(at.tape))
+}
+
 fn Scheduler.gather(edit self, shot: ShotId, missing: [FileId]) {
   proved require @is_unqueued(shot)
   proved require @ledger.begun.get(shot) is some(files)
@@ -461,7 +485,7 @@ fn Scheduler.request(edit self, file: FileId) {
 
 fn Scheduler.try_next_copy(edit self, file: FileId) {
   proved require @lacks_a_copy(file)
-  claim state_of(@files, file) is :lost(_)
+  claim state_of(@files, file) is :in_vault | :lost(_)
     or (state_of(@files, file) is :queued(next) and not has_failed(old @files, file, next))
   claim every other: FileId {
     other == file or identical(state_of(@files, other), state_of(old @files, other))
@@ -472,7 +496,13 @@ fn Scheduler.try_next_copy(edit self, file: FileId) {
       if has_failed(old @files, file, at) { has_failed(@files, file, at) }
     }
 
-    match copies.choose(@job.catalog.files[file], @files[file].faults, at => @cost_of(at.tape)) {
+    match copies.choose(
+      @job.catalog.files[file],
+      @files[file].faults,
+      @job.catalog.away,
+      at => @cost_of(at.tape),
+    ) {
+      :in_vault => return @close_request(file, :in_vault)
       :lost(loss) => return @close_request(file, :lost(Box.of(loss)))
       :try_copy(location) if @unloadable.get(location.tape) is some(fault) =>
         @files[file].faults[location] = fault
@@ -513,9 +543,9 @@ fn Scheduler.close_request(edit self, file: FileId, take state: FileState) {
 fn Scheduler.end(edit self, shot: ShotId) {
   proved require @is_unqueued(shot) and is_ready_to_end(@ledger, @files, shot)
 
-  // A shot is given up only if it has lost a file.
+  // A shot is given up only if one of its files is in the vault or lost.
   proved require @delivered.has(shot)
-    or any file in @ledger.begun[shot] { state_of(@files, file) is :lost(_) }
+    or any file in @ledger.begun[shot] { state_of(@files, file) is :in_vault | :lost(_) }
 
   @ledger.end(shot)
   for file in @job.shots[shot].files {

@@ -1,7 +1,7 @@
 // A referee plays the drives and the disk for the scheduler, in any order, and checks each thing
 // that it's told to do against the rules in NOTES.md. It keeps its own record of the world.
 import random
-import ./sketch { job_of, random_sketch }
+import ./sketch { job_of, random_away, random_sketch }
 
 type Referee {
   scheduler: Scheduler,
@@ -85,6 +85,7 @@ fn Referee.begin_swap(edit self, drive: Size, swap: Swap) {
   if swap.unload is some(tape) { expect @offsets_wanted_from(tape).is_empty() }
   expect not @offsets_wanted_from(swap.load).is_empty()
   expect not @failed_tapes.has(swap.load)
+  expect not @job.catalog.away.has(swap.load)
   @heads[drive] = 0
 }
 
@@ -130,7 +131,12 @@ fn Referee.end_read(edit self, drive: Size, read: Read) {
 fn Referee.step_disk(edit self) -> Bool {
   match @chore {
     none => {
+      hopeless = @job.shot_ids().filter(shot => {
+        not @scheduler.ledger.begun.has(shot) and @is_known_to_need_vault(shot)
+      })
+
       @chore = @scheduler.next_chore()
+      expect not hopeless.any(shot => @scheduler.ledger.begun.has(shot))
       return @chore is not none
     }
     some(:stop) => return false
@@ -151,6 +157,16 @@ fn Referee.step_disk(edit self) -> Bool {
 
   @chore = none
   true
+}
+
+// Whether one of the shot's files isn't on the disk, and has only away copies left to try.
+fn Referee.is_known_to_need_vault(self, shot: ShotId) -> Bool {
+  @job.shots[shot].files.any(file => {
+    locations = @job.catalog.files[file].copies
+    not @whole.has(file)
+      and locations.any(at => @is_away(at))
+      and locations.all(at => @is_away(at) or @failed_tapes.has(at.tape) or @failed_copies.has(at))
+  })
 }
 
 // Plays until nobody can move. `pick` chooses who gets the first chance at each step.
@@ -195,20 +211,41 @@ fn Referee.check_reasons(self, shot: ShotId) {
       }
     }
   }
+
+  for blocker in blockers {
+    if blocker is :in_vault(held) { @check_vault_file(shot, held) }
+  }
+}
+
+// A file is in the vault only if it has an away copy, and just its other copies were seen to fail.
+fn Referee.check_vault_file(self, shot: ShotId, held: VaultFile) {
+  locations = @job.catalog.files[held.file].copies
+  expect @job.shots[shot].files.has(held.file) and locations.any(at => @is_away(at))
+  for at in locations {
+    expect held.faults.has(at) == not @is_away(at)
+    expect @is_away(at) or @failed_tapes.has(at.tape) or @failed_copies.has(at)
+  }
 }
 
 // Unless the tapes wear out, what becomes of a shot depends only on the archive and the space, and
 // not on the order of events.
 fn Referee.check_outcome(self, shot: ShotId) {
   files = @job.shots[shot].files.map(file => @job.catalog.files[file])
-  lost = files.filter(file => file.copies.all(at => @bad_copies.has(at) or @bad_tapes.has(at.tape)))
+  unreadable = files.filter(file => {
+    file.copies.all(at => @is_away(at) or @bad_copies.has(at) or @bad_tapes.has(at.tape))
+  })
+
+  lost = unreadable.filter(file => not file.copies.any(at => @is_away(at)))
+  in_vault = unreadable.filter(file => not lost.has(file))
   var expected = @job.shots[shot].uncataloged + lost.map(file => file.path)
+  for file in in_vault { expected.push("vault: {file.path}") }
   if files.sum(file => file.size) > @space { expected.push("too large") }
 
   expect @handed_off.has(shot) == expected.is_empty()
   expect expected == @scheduler.blockers(shot).map(blocker => match blocker {
     :uncataloged(path) => "{path}"
     :lost(loss) => "{loss.file.path}"
+    :in_vault(held) => "vault: {@job.catalog.files[held.file].path}"
     :too_large(_) => "too large"
     :name_taken => panic("only the worker looks in the outbox")
   })
@@ -218,8 +255,10 @@ fn Referee.check_outcome(self, shot: ShotId) {
   }
 }
 
-fn played(tapes: Str, shots: Str, space: Size, drives: Size) -> Referee {
-  var referee = Referee(job_of(tapes, shots), space, drives)
+fn Referee.is_away(self, at: Location) -> Bool { @job.catalog.away.has(at.tape) }
+
+fn played(tapes: Str, shots: Str, space: Size, drives: Size, away: Str = "") -> Referee {
+  var referee = Referee(job_of(tapes, shots, away), space, drives)
   referee.play(_ => 0)
   referee
 }
@@ -254,6 +293,29 @@ test "they hold too if copies and tapes fail after they've worked once" (seed: u
 
     referee.play(players => rng.below(players))
   }
+}
+
+test "they hold too with any tapes away, whether or not the others wear out" (seed: u32) {
+  var rng = random.new(seed)
+  for round in 0..10 {
+    tapes = random_sketch(edit rng, 6, 7)
+    job = job_of(tapes, random_sketch(edit rng, 10, 4), random_away(edit rng, tapes))
+    var referee = Referee(job, space: 3 + rng.below(10), drives: 1 + rng.below(3))
+    wears_out = round % 3 == 0
+    for location in job.catalog.files.flat_map(file => file.copies) {
+      if rng.below(4) == 0 { _ = referee.bad_copies.add(location) }
+      if rng.below(20) == 0 { _ = referee.bad_tapes.add(location.tape) }
+      if wears_out and rng.below(2) == 0 { _ = referee.frail_copies.add(location) }
+      if wears_out and rng.below(6) == 0 { _ = referee.frail_tapes.add(location.tape) }
+    }
+
+    referee.play(players => rng.below(players))
+  }
+}
+
+test "a shot with a file that's only on away tapes has its other files read" {
+  referee = played("A: a b; V: v a", "x: v a; y: b", space: 2, drives: 1, away: "V")
+  expect referee.loads == ["A"] and referee.reads == ["a", "b"]
 }
 
 // With one drive, and room for one file of two bytes.

@@ -38,8 +38,19 @@ pub fn shot_list_of(shots: Str) -> Text {
   text
 }
 
-pub fn job_of(tapes: Str, shots: Str) -> Job {
-  job.parse(catalog.parse(catalog_of(tapes)), shot_list_of(shots))
+// "V W" is two tapes that are away.
+pub fn vault_list_of(away: Str) -> Text { "tape\n{away.replace(" ", "\n")}" }
+
+pub fn job_of(tapes: Str, shots: Str, away: Str = "") -> Job {
+  var archive = catalog.parse(catalog_of(tapes))
+  archive.mark_away(vault_list_of(away))
+  job.parse(archive, shot_list_of(shots))
+}
+
+// Anything from none of these tapes to all of them.
+pub fn random_away(edit rng: random.Rng, tapes: Str) -> Text {
+  odds = 1 + rng.below(4)
+  lists_of(tapes).map(((label, _)) => "{label}").filter(_ => rng.below(odds) == 0).join(" ")
 }
 
 // It draws from only ten files, so that the lists overlap.
