@@ -56,6 +56,7 @@ table Ending    | code: u8 {
   some_blocked  | 1
   not_started   | 2
   stopped_early | 3
+  some_waiting  | 4
 }
 
 data CannotStart { message: Text }
@@ -99,7 +100,8 @@ fn recall(options: Options) -> u8 {
 
   if summary.trouble is some(message) { return complain(:stopped_early, message) }
   if summary.outcomes.all(outcome => outcome.is_delivered()) { return Ending.all_delivered.code }
-  Ending.some_blocked.code
+  if summary.outcomes.any(outcome => outcome is :blocked(_)) { return Ending.some_blocked.code }
+  Ending.some_waiting.code
 }
 
 fn read_job(options: Options) -> Job {

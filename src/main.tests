@@ -554,3 +554,126 @@ test "a vault.csv that can't be read isn't taken for an empty vault" with scenar
     expect main_host().edit_disk(disk => disk.changes_tried) == changes
   })
 }
+
+fn send_away(tapes: Str) { write_file("archive/vault.csv", sketch.vault_list_of(tapes)) }
+
+// The report of a run with one drive, in which some shot waits and none is blocked.
+fn waiting_report(space: Int) -> Text {
+  result = run_command("{command} --space {space} --drives 1")
+  expect result.exit_code == 4
+  result.stdout
+}
+
+test "a shot waits for a duplicate that's away, and is delivered once it's back" with scenarios {
+  with_archive("A: sky cel cat; V: sky", "c1: sky cel; c2: cel cat", () => {
+    damage("A", "sky")
+    remove_file("archive/tapes/V")
+    send_away("V")
+    expect waiting_report(space: 6) == """
+      waiting c1
+        in the vault: sky
+          A at 0: wrong checksum
+          V at 0: away
+      delivered c2
+      1 of 2 shots delivered, 1 waiting, 1 tape load, 1 failed copy
+
+      """
+
+    write_file("archive/tapes/V", "sky")
+    send_away("")
+    again = run_command("{command} --space 6 --drives 1")
+    expect again.exit_code == 0
+    expect again.stdout
+      == "delivered c1\nalready delivered c2\n2 of 2 shots delivered, 2 tape loads, 1 failed copy\n"
+  })
+}
+
+test "a blocked shot's files in the vault come after its lost ones" with scenarios {
+  with_archive("A: cel; V: sky; W: cat", "c1: sky cel fog cat; c2: cat", () => {
+    damage("A", "cel")
+    send_away("V W")
+    expect blocked_report(space: 6) == """
+      blocked c1
+        not cataloged: fog
+        lost: cel
+          A at 0: wrong checksum
+        in the vault: sky
+          V at 0: away
+        in the vault: cat
+          W at 0: away
+        too large: needs 9 bytes of staging space
+      waiting c2
+        in the vault: cat
+          W at 0: away
+      0 of 2 shots delivered, 1 waiting, 1 tape load, 1 failed copy
+
+      """
+  })
+}
+
+test "a waiting shot's other files are read, but no away tape is, even if it's there"
+    with scenarios {
+  with_archive("V: sky; A: cel sea; B: cat; W: cel cat sea", "c1: sky cel cat sea", () => {
+    damage("A", "cel")
+    remove_file("archive/tapes/B")
+    send_away("V W")
+    expect waiting_report(space: 100) == """
+      waiting c1
+        in the vault: sky
+          V at 0: away
+        in the vault: cel
+          A at 0: wrong checksum
+          W at 0: away
+        in the vault: cat
+          B at 0: the tape won't load (no such file or folder)
+          W at 3: away
+      0 of 1 shot delivered, 1 waiting, 2 tape loads, 2 failed copies
+
+      """
+  })
+}
+
+test "a shot that's in the output folder never waits, and lists what a lost file would"
+    with scenarios {
+  with_archive("V: sky cel cat sea; A: sea", "c1: sky; c2: cel cat; c3: sea", () => {
+    write_file("out/c1/sky", "sky")
+    write_file("out/c2/cel", "retouched")
+    send_away("V")
+    expect blocked_report(space: 100) == """
+      already delivered c1
+      blocked c2
+        name taken: the output folder has something else by this name
+        in the vault: cat
+          V at 6: away
+      delivered c3
+      2 of 3 shots delivered, 1 tape load, 0 failed copies
+
+      """
+
+    // The retouched file's original is listed under both once another shot needs it.
+    write_file("shots.csv", sketch.shot_list_of("c2: cel cat; c4: cel"))
+    expect blocked_report(space: 100).count("  in the vault: cel\n") == 2
+  })
+}
+
+test "a run that stops early has no waiting shots, and names no tape to fetch" with scenarios {
+  with_archive("V: v; A: a; B: b", "c1: v; c2: v fog; c3: a; c4: b", () => {
+    send_away("V")
+    process = scenarios.start_command("{command} --space 1K --speedup 1 --drives 1")
+    expect process.wait_for_exit(30s) is none
+    exit_code = each(3, 130)
+    if exit_code == 3 { deny("B", :unreadable) } else { process.signal(:int) }
+    expect process.wait_for_exit(1m) == exit_code
+    expect process.stdout() == """
+      unfinished c1
+      blocked c2
+        not cataloged: fog
+        in the vault: v
+          V at 0: away
+      delivered c3
+      unfinished c4
+      1 of 4 shots delivered, 2 tape loads, 0 failed copies
+
+      """
+  })
+}

@@ -9,7 +9,12 @@ pub data Summary {
   trouble: Text?,  // why the run stopped early, if it did
 }
 
-pub type Outcome = delivered | delivered_earlier | blocked(List<Blocker>) | unfinished
+pub type Outcome =
+  | delivered
+  | delivered_earlier
+  | waiting(List<VaultFile>)
+  | blocked(List<Blocker>)
+  | unfinished
 
 // Why a shot can't be delivered.
 pub type Blocker =
@@ -35,6 +40,8 @@ pub fn render(job: Job, summary: Summary) -> Text {
     text += match outcome {
       :delivered => "delivered {name}\n"
       :delivered_earlier => "already delivered {name}\n"
+      :waiting(files) =>
+        "waiting {name}\n{files.map(file => explain(job, :in_vault(file))).join("")}"
       :blocked(blockers) => "blocked {name}\n{blockers.map(each => explain(job, each)).join("")}"
       :unfinished => "unfinished {name}\n"
     }
@@ -42,6 +49,8 @@ pub fn render(job: Job, summary: Summary) -> Text {
 
   delivered = outcomes.count(outcome => outcome.is_delivered())
   text += "{delivered.with_commas()} of {outcomes.size.with_noun("shot", "shots")} delivered, "
+  waiting = outcomes.count(outcome => outcome is :waiting(_))
+  if waiting > 0 { text += "{waiting.with_commas()} waiting, " }
   text += "{totals.tape_loads.with_noun("tape load", "tape loads")}, "
   text + "{totals.failed_copies.with_noun("failed copy", "failed copies")}\n"
 }

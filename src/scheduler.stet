@@ -190,7 +190,8 @@ pub fn Scheduler.new(
   Scheduler { ledger, lineup: Lineup(job, shots), dispatcher: Dispatcher(drives), files, job }
 }
 
-// Has a file read just to learn whether it's lost, for a shot that isn't being restored.
+// Has a file read just to learn whether it's lost or in the vault, for a shot that isn't being
+// restored.
 pub fn Scheduler.verify(edit self, file: FileId) {
   if not @files.has(file) { @files[file] = Progress {} }
   @request(file)
@@ -357,7 +358,9 @@ pub fn Scheduler.outcome(self, shot: ShotId) -> Outcome {
 
   if @delivered.has(shot) { return :delivered }
   blockers = @blockers(shot)
-  if blockers.is_empty() { :unfinished } else { :blocked(blockers) }
+  if blockers.is_empty() { return :unfinished }
+  if blockers.all(blocker => blocker is :in_vault(_)) { return :waiting(@vault_files(shot)) }
+  :blocked(blockers)
 }
 
 pub fn Scheduler.totals(self) -> Totals {

@@ -190,7 +190,7 @@ fn Referee.play(edit self, pick: fn(Size) -> Size) {
   }
 }
 
-// A shot is delivered or blocked, and a file is lost only if its copies were all seen to fail.
+// No shot is unfinished, and a file is lost only if its copies were all seen to fail.
 fn Referee.check_reasons(self, shot: ShotId) {
   if @handed_off.has(shot) {
     expect @scheduler.outcome(shot) is :delivered
@@ -198,8 +198,13 @@ fn Referee.check_reasons(self, shot: ShotId) {
   }
 
   outcome = @scheduler.outcome(shot)
-  expect outcome is :blocked(_)
-  :blocked(blockers) = outcome else return
+  blockers = @scheduler.blockers(shot)
+  if outcome is :waiting(files) {
+    expect not files.is_empty() and blockers == files.map(file => Blocker.in_vault(file))
+  } else {
+    expect outcome == :blocked(blockers) and blockers.any(blocker => blocker is not :in_vault(_))
+  }
+
   losses = blockers.filter_map(blocker => if blocker is :lost(loss) { loss } else { none })
   for loss in losses {
     expect @job.shots[shot].files.any(file => @job.catalog.files[file] == loss.file)

@@ -37,8 +37,8 @@ pub data Worker {
   outbox: Outbox,
 }
 
-// Works until every shot is delivered or blocked, or until a disk fails, a tape is denied or
-// busy, or the task is canceled.
+// Works until every shot is delivered, waiting or blocked, or until a disk fails, a tape is denied
+// or busy, or the task is canceled.
 pub fn Worker.run(self, space: Size, drives: Int) -> Summary {
   claim before Scheduler.new(_, _, given, _) { given == space }
 
@@ -59,20 +59,26 @@ pub fn Worker.run(self, space: Size, drives: Int) -> Summary {
       }
     }
 
-    outcomes = @job.shot_ids().map(shot => @outcome(shot))
+    outcomes = @job.shot_ids().map(shot => @outcome(shot, has_stopped_early: trouble is not none))
     Summary { outcomes, totals: Schedule.totals(), trouble }
   }
 }
 
-fn Worker.outcome(self, shot: ShotId) -> Outcome {
+fn Worker.outcome(self, shot: ShotId, has_stopped_early: Bool) -> Outcome {
   // A shot counts as delivered only if it was found whole, or the schedule says so.
   claim if result.is_delivered() {
     @found[shot] is :the_shot
       or any Schedule.outcome(asked) returned answer { asked == shot and answer.is_delivered() }
   }
 
+  // After an early stop, a shot may need more from the vault than is known.
+  claim if has_stopped_early { result is not :waiting(_) }
+
   match @found[shot] {
-    :nothing => Schedule.outcome(shot)
+    :nothing => {
+      outcome = Schedule.outcome(shot)
+      if has_stopped_early and outcome is :waiting(_) { :unfinished } else { outcome }
+    }
     :the_shot => :delivered_earlier
     :something_else(_) => :blocked([Blocker.name_taken] + Schedule.blockers(shot))
   }

@@ -1,7 +1,8 @@
 import random
 import sim
 import system { FakeDisk }
-import ./sketch { job_of, lists_of, random_sketch }
+import ./catalog { FileId }
+import ./sketch { job_of, lists_of, random_away, random_sketch }
 
 with Fs, Disk, FileInfo, FileControl = FakeDisk.new()
 
@@ -21,8 +22,8 @@ fn write_tapes(edit rng: random.Rng, tapes: Str) -> Set<Text> {
   readable
 }
 
-fn worker_for(tapes: Str, shots: Str, speedup: Int) -> Worker {
-  job = job_of(tapes, shots)
+fn worker_for(tapes: Str, shots: Str, speedup: Int, away: Str = "") -> Worker {
+  job = job_of(tapes, shots, away)
   outbox = Outbox.open("out")
   Worker {
     found: SideTable.filled_by(job.shots, shot => outbox.look_for(shot, job.catalog)),
@@ -79,6 +80,46 @@ test "whatever the outbox holds, a shot is listed with each lost file that it la
       } else {
         expect is_listed or io.exists("out/{shot.name}/{file.path}")
       }
+    }
+  }
+}
+
+fn has_good_copy_on_site(job: Job, id: FileId) -> Bool {
+  file = job.catalog.files[id]
+  file.copies.any(at => {
+    not job.catalog.away.has(at.tape)
+      and Fs.files["tapes/{job.catalog.tapes[at.tape]}"][at.offset..].starts_with(file.path)
+  })
+}
+
+test "the real tasks open no away tape, and deliver every shot that needs none" (seed: u32) {
+  var rng = random.new(seed)
+  (tapes, shots) = (random_sketch(edit rng, 6, 9), random_sketch(edit rng, 8, 3))
+  (space, drives, away) = (5 + rng.below(6), 1 + rng.below(4), random_away(edit rng, tapes))
+  _ = write_tapes(edit rng, tapes)
+  worker = worker_for(tapes, shots, speedup: 100.pow(rng.below(4)), away: away)
+  summary = always(() => staged_bytes() <= space, () => worker.run(space, drives))
+  expect summary.trouble is none and staged_bytes() == 0
+  for label in away.words() {
+    expect not Disk.open.calls.any(
+      call => call.args.at is :path(path) and path.display() == "tapes/{label}"
+    )
+  }
+
+  catalog = worker.job.catalog
+  for at, shot in worker.job.shots {
+    lacking = shot.files.filter(file => not has_good_copy_on_site(worker.job, file))
+    is_blocked = not shot.uncataloged.is_empty()
+      or shot.files.sum(file => catalog.files[file].size) > space
+      or lacking.any(
+        file => catalog.files[file].copies.all(each => not catalog.away.has(each.tape))
+      )
+    if is_blocked {
+      expect summary.outcomes[at] is :blocked(_)
+    } else if lacking.is_empty() {
+      expect summary.outcomes[at] is :delivered
+    } else {
+      expect summary.outcomes[at] is :waiting(files) and files.map(each => each.file) == lacking
     }
   }
 }
