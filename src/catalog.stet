@@ -42,6 +42,8 @@ pub fn Catalog.mark_away(edit self, vault_list: Str) {
 
 pub fn Catalog.find(self, path: Str) -> FileId? { @file_ids.get(path) }
 
+pub fn Catalog.all_tapes(self) -> List<TapeId> { @tape_ids.values() }
+
 // The file's copies on tapes that aren't away.
 pub fn Catalog.copies_on_site(self, file: FileId) -> List<Location> {
   @files[file].copies.filter(location => not @away.has(location.tape))

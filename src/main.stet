@@ -7,7 +7,7 @@ import settings
 import sockets
 import system
 import tasks
-import ./catalog
+import ./catalog { Catalog, TapeId }
 import ./job { Job }
 import ./library { Library, Speedup }
 import ./outbox { Outbox }
@@ -144,9 +144,10 @@ fn prepare(options: Options) -> Worker {
   }
 }
 
-// Refuses a run whose tapes are denied, or aren't mounted. It loads none of them.
+// Refuses a run whose tapes are denied, or aren't mounted. It loads none of them, and doesn't look
+// at those that are away.
 fn check_tapes(chosen: Job, library: Library) {
-  images = chosen.tapes().map(tape => library.image_of(chosen.catalog.tapes[tape]))
+  images = images_on_site(chosen.catalog, library, chosen.tapes())
 
   // If the shelf itself is denied, it's named too, since that's what has to be mended.
   errors = ([library.shelf] + images).filter_map(path => denial_of(path))
@@ -154,10 +155,17 @@ fn check_tapes(chosen: Job, library: Library) {
 
   // Without this, an archive that isn't mounted would have every file called lost.
   _ = io.Folder.open_to_read(library.shelf)
-  labels = chosen.catalog.tapes
-  if not labels.is_empty() and not labels.any(label => may_exist(library.image_of(label))) {
-    fail CannotStart { message: "{library.shelf.display()} has none of the catalog's tapes" }
+  expected = images_on_site(chosen.catalog, library, chosen.catalog.all_tapes())
+  if not expected.is_empty() and not expected.any(may_exist) {
+    which = if chosen.catalog.away.is_empty() { "tapes" } else { "tapes that aren't away" }
+    fail CannotStart { message: "{library.shelf.display()} has none of the catalog's {which}" }
   }
+}
+
+fn images_on_site(archive: Catalog, library: Library, tapes: [TapeId]) -> List<Path> {
+  tapes
+    .filter(tape => not archive.away.has(tape))
+    .map(tape => library.image_of(archive.tapes[tape]))
 }
 
 // Any other error is left for whoever comes to use the file.

@@ -677,3 +677,37 @@ test "a run that stops early has no waiting shots, and names no tape to fetch" w
       """
   })
 }
+
+test "an away tape isn't checked for denial" with scenarios {
+  with_archive("V: sky; A: sky", "c1: sky", () => {
+    send_away("V")
+    deny("V", each(Denial.all))
+    expect run_command("{command} --space 100").exit_code == 0
+
+    deny("A", :unreadable)
+    expect_refusal(["tapes/A"])
+  })
+}
+
+test "an away tape's image doesn't show that the archive is mounted" with scenarios {
+  with_archive("A: sky; V: cel", "c1: sky cel", () => {
+    remove_file("archive/tapes/A")
+    send_away("V")
+    expect run_command("{command} --space 100") == CommandResult {
+      exit_code: 2,
+      stderr: "recall: archive/tapes has none of the catalog's tapes that aren't away\n",
+    }
+  })
+}
+
+test "if all the tapes are away the run goes ahead, so long as tapes/ exists" with scenarios {
+  with_archive("", "c1: sky", () => {
+    write_file("archive/catalog.csv", sketch.catalog_of("V: sky"))
+    send_away("V")
+    expect run_command("{command} --space 100")
+      == CommandResult { exit_code: 2, stderr: "recall: archive/tapes: no such file or folder\n" }
+
+    main_host().edit_disk(disk => disk.folders["archive/tapes"] = true)
+    expect waiting_report(space: 100).ends_with(" 1 waiting, 0 tape loads, 0 failed copies\n")
+  })
+}
