@@ -575,6 +575,7 @@ test "a shot waits for a duplicate that's away, and is delivered once it's back"
           A at 0: wrong checksum
           V at 0: away
       delivered c2
+      fetch V: 1 file for 1 shot
       1 of 2 shots delivered, 1 waiting, 1 tape load, 1 failed copy
 
       """
@@ -605,6 +606,7 @@ test "a blocked shot's files in the vault come after its lost ones" with scenari
       waiting c2
         in the vault: cat
           W at 0: away
+      fetch W: 1 file for 1 shot
       0 of 2 shots delivered, 1 waiting, 1 tape load, 1 failed copy
 
       """
@@ -627,6 +629,8 @@ test "a waiting shot's other files are read, but no away tape is, even if it's t
         in the vault: cat
           B at 0: the tape won't load (no such file or folder)
           W at 3: away
+      fetch W: 2 files for 1 shot
+      fetch V: 1 file for 1 shot
       0 of 1 shot delivered, 1 waiting, 2 tape loads, 2 failed copies
 
       """
@@ -709,5 +713,63 @@ test "if all the tapes are away the run goes ahead, so long as tapes/ exists" wi
 
     main_host().edit_disk(disk => disk.folders["archive/tapes"] = true)
     expect waiting_report(space: 100).ends_with(" 1 waiting, 0 tape loads, 0 failed copies\n")
+  })
+}
+
+test "the fullest tape isn't fetched if the others that are needed have its files" with scenarios {
+  tapes = "Z: sky cel cat; M: sky cel sea sun; Y: sea sun oak; B: oak"
+  with_archive(tapes, "c1: sky cel cat sea; c2: oak sun", () => {
+    send_away("B M Y Z M")
+    expect waiting_report(space: 100) == """
+      waiting c1
+        in the vault: sky
+          Z at 0: away
+          M at 0: away
+        in the vault: cel
+          Z at 3: away
+          M at 3: away
+        in the vault: cat
+          Z at 6: away
+        in the vault: sea
+          M at 6: away
+          Y at 0: away
+      waiting c2
+        in the vault: oak
+          Y at 6: away
+          B at 0: away
+        in the vault: sun
+          M at 9: away
+          Y at 3: away
+      fetch Z: 3 files for 1 shot
+      fetch Y: 3 files for 2 shots
+      0 of 2 shots delivered, 2 waiting, 0 tape loads, 0 failed copies
+
+      """
+  })
+}
+
+// The shots or tapes on the report's lines that start with this word.
+fn named_in(text: Str, word: Str) -> List<Text> {
+  text.lines().filter_map(line => "{(try line.strip_prefix("{word} ")).cut(':').0}")
+}
+
+test "one trip to the vault delivers every shot that was waiting" (seed: u32) with scenarios {
+  var rng = random.new(seed)
+  (tapes, shots) = (sketch.random_sketch(edit rng, 7, 7), sketch.random_sketch(edit rng, 4, 3))
+  away = sketch.random_away(edit rng, tapes).words().map(word => "{word}")
+  with_archive(tapes, shots, () => {
+    for (tape, files) in sketch.lists_of(tapes) {
+      if not away.has(tape) { damage(tape, files[rng.below(files.size)]) }
+    }
+
+    send_away(away.join(" "))
+    first = run_command("{command} --space 9").stdout
+    fetched = named_in(first, "fetch")
+    expect fetched.all(tape => away.has(tape))
+
+    send_away(away.filter(tape => not fetched.has(tape)).join(" "))
+    second = run_command("{command} --space 9").stdout
+    expect named_in(second, "delivered") == named_in(first, "waiting")
+    expect named_in(second, "blocked") == named_in(first, "blocked")
   })
 }

@@ -1,6 +1,7 @@
-// The list of delivered shots, and of what blocks the others.
+// The list of delivered shots, of what holds the others back, and of the tapes to fetch.
 import ./catalog { File, FileId }
 import ./copies { Faults, Loss }
+import ./fetch
 import ./job { Job }
 
 pub data Summary {
@@ -47,12 +48,27 @@ pub fn render(job: Job, summary: Summary) -> Text {
     }
   }
 
+  text += list_fetches(job, outcomes)
   delivered = outcomes.count(outcome => outcome.is_delivered())
   text += "{delivered.with_commas()} of {outcomes.size.with_noun("shot", "shots")} delivered, "
   waiting = outcomes.count(outcome => outcome is :waiting(_))
   if waiting > 0 { text += "{waiting.with_commas()} waiting, " }
   text += "{totals.tape_loads.with_noun("tape load", "tape loads")}, "
   text + "{totals.failed_copies.with_noun("failed copy", "failed copies")}\n"
+}
+
+// Blocked shots add no tapes, since fetching wouldn't deliver them.
+fn list_fetches(job: Job, outcomes: [Outcome]) -> Text {
+  waiting = outcomes.filter_map(outcome => {
+    if outcome is :waiting(files) { files.map(each => each.file) } else { none }
+  })
+
+  lines = fetch.plan(job.catalog, waiting).map(each => {
+    (files, shots) = (each.files.with_noun("file", "files"), each.shots.with_noun("shot", "shots"))
+    "fetch {job.catalog.tapes[each.tape]}: {files} for {shots}\n"
+  })
+
+  lines.join("")
 }
 
 fn explain(job: Job, blocker: Blocker) -> Text {
