@@ -23,9 +23,13 @@ pub type Loss { pub readonly file: File, pub readonly faults: Faults }
   // A file is called lost only after every cataloged copy has failed.
   claim every location in @file.copies { @faults.has(location) }
 
+pub spec fn has_away_copy(file: File, away: Set<TapeId>) -> Bool {
+  any location in file.copies { away.has(location.tape) }
+}
+
 // The file has a copy on an away tape, and all its copies on other tapes have failed.
 pub spec fn is_in_vault(file: File, faults: Faults, away: Set<TapeId>) -> Bool {
-  (any location in file.copies { away.has(location.tape) })
+  has_away_copy(file, away)
     and every location in file.copies { away.has(location.tape) or faults.has(location) }
 }
 
@@ -39,6 +43,8 @@ pub fn choose(file: File, faults: Faults, away: Set<TapeId>, cost: fn(Location) 
     :in_vault => is_in_vault(file, faults, away)
     :lost(loss) => loss.file == file and loss.faults == faults
   }
+
+  claim if result is :lost(_) { not has_away_copy(file, away) }
 
   untried = file.copies.filter(location => not faults.has(location) and not away.has(location.tape))
   if untried.min_by(cost) is some(best) { return :try_copy(best) }

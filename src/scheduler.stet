@@ -103,6 +103,29 @@ pub type Scheduler {
     }
   }
 
+  // No read is queued for an away tape, and none of its copies fails.
+  claim every tape in @job.catalog.away { not @dispatcher.wants(tape) }
+  claim every _, progress in @files {
+    if progress.state is :reading(read) { not @job.catalog.away.has(read.location.tape) }
+  }
+
+  claim every file: FileId {
+    every at: Location {
+      if has_failed(@files, file, at) { not @job.catalog.away.has(at.tape) }
+    }
+  }
+
+  // A file with an away copy is never lost, and is in the vault only once its others have failed.
+  claim every _, progress in @files {
+    if progress.state is :lost(loss) { not copies.has_away_copy(loss.file, @job.catalog.away) }
+  }
+
+  claim every file, progress in @files {
+    if progress.state is :in_vault { is_in_vault(@job, file, progress.faults) }
+  }
+
+  claim every method { identical(@job, old @job) }
+
   // A copy fails only when a drive says so, of that copy or of its tape.
   claim every method except [read_failed] {
     every file: FileId {
@@ -134,6 +157,11 @@ spec fn has_failed(files: Map<FileId, Progress>, file: FileId, location: Locatio
   files.get(file) is some(progress) and progress.faults.has(location)
 }
 
+spec fn is_in_vault(job: Job, file: FileId, faults: Faults) -> Bool {
+  job.catalog.files.get(Int(file)) is some(listed)
+    and copies.is_in_vault(listed, faults, job.catalog.away)
+}
+
 spec fn takes_space(state: FileState) -> Bool {
   state is :staged | :reading(Read { is_kept: true, .. })
 }
@@ -141,6 +169,12 @@ spec fn takes_space(state: FileState) -> Bool {
 spec fn keeps_all_on_disk(files: Map<FileId, Progress>, earlier: Map<FileId, Progress>) -> Bool {
   every file: FileId {
     if takes_space(state_of(earlier, file)) { takes_space(state_of(files, file)) }
+  }
+}
+
+spec fn keeps_all_in_vault(files: Map<FileId, Progress>, earlier: Map<FileId, Progress>) -> Bool {
+  every file: FileId {
+    if state_of(earlier, file) is :in_vault { state_of(files, file) is :in_vault }
   }
 }
 
@@ -213,6 +247,9 @@ pub fn Scheduler.next_order(edit self, drive: DriveId) -> Order? {
   }
 
   claim if result is some(:swap(swap)) { not @is_disk_busy and not @unloadable.has(swap.load) }
+
+  // An away tape is never loaded.
+  claim if result is some(:swap(swap)) { not @job.catalog.away.has(swap.load) }
 
   if @is_finished() { return :stop }
 
@@ -370,6 +407,11 @@ pub fn Scheduler.totals(self) -> Totals {
 
 // All that's known to block this shot so far, even if it's not one of those being restored.
 pub fn Scheduler.blockers(self, shot: ShotId) -> List<Blocker> {
+  claim if result.is_empty() {
+    @job.shots[shot].uncataloged.is_empty()
+      and every file in @job.shots[shot].files { state_of(@files, file) is not :in_vault }
+  }
+
   var blockers = @job.shots[shot].uncataloged.map(path => Blocker.uncataloged(path))
   var bytes = i128(0)
   for file in @job.shots[shot].files {
@@ -379,12 +421,16 @@ pub fn Scheduler.blockers(self, shot: ShotId) -> List<Blocker> {
     }
   }
 
-  for file in @vault_files(shot) { blockers.push(:in_vault(file)) }
+  blockers += @vault_files(shot).map(file => Blocker.in_vault(file))
   if bytes > @ledger.capacity { blockers.push(:too_large(bytes)) }
   blockers
 }
 
 fn Scheduler.vault_files(self, shot: ShotId) -> List<VaultFile> {
+  claim if any file in @job.shots[shot].files { state_of(@files, file) is :in_vault } {
+    not result.is_empty()
+  }
+
   @job.shots[shot].files.filter_map(file => {
     progress = try @files.get(file)
     if progress.state is :in_vault { VaultFile { file, faults: progress.faults } } else { none }
@@ -414,8 +460,14 @@ fn Scheduler.is_whole(self, shot: ShotId) -> Bool {
 fn Scheduler.try_turn(edit self, shot: ShotId) -> Bool {
   claim keeps_all_on_disk(@files, old @files)
 
+  // A shot with a file in the vault never holds up the lineup, and reserves nothing.
+  claim if any file in @job.shots[shot].files { state_of(old @files, file) is :in_vault } {
+    result and identical(@ledger, old @ledger)
+  }
+
   files = copy @job.shots[shot].files
   @find_vault_files(files)
+  spec known = @files
   is_blocked = not @blockers(shot).is_empty()
   if not is_blocked and not @ledger.try_begin(shot, files) { return false }
 
@@ -427,7 +479,7 @@ fn Scheduler.try_turn(edit self, shot: ShotId) -> Bool {
       files[at..].has(entry.key.1) or not @ledger.is_needed(entry.key.1)
     }
 
-    invariant every id: FileId { identical(state_of(@files, id), state_of(old @files, id)) }
+    invariant every id: FileId { identical(state_of(@files, id), state_of(known, id)) }
 
     edit progress = @files[file]
     was_spare = @spare.remove(progress.spare_key(file)) is not none
@@ -450,7 +502,13 @@ fn Scheduler.try_turn(edit self, shot: ShotId) -> Bool {
 
 // Records the files that can be told to be in the vault without trying a tape.
 fn Scheduler.find_vault_files(edit self, files: [FileId]) {
+  claim keeps_all_on_disk(@files, old @files)
+  claim keeps_all_in_vault(@files, old @files)
+
   for file in files {
+    invariant keeps_all_on_disk(@files, old @files)
+    invariant keeps_all_in_vault(@files, old @files)
+
     if @needs_away_tape(file) { @request(file) }
   }
 }
@@ -499,12 +557,8 @@ fn Scheduler.try_next_copy(edit self, file: FileId) {
       if has_failed(old @files, file, at) { has_failed(@files, file, at) }
     }
 
-    match copies.choose(
-      @job.catalog.files[file],
-      @files[file].faults,
-      @job.catalog.away,
-      at => @cost_of(at.tape),
-    ) {
+    listed = @job.catalog.files[file]
+    match copies.choose(listed, @files[file].faults, @job.catalog.away, at => @cost_of(at.tape)) {
       :in_vault => return @close_request(file, :in_vault)
       :lost(loss) => return @close_request(file, :lost(Box.of(loss)))
       :try_copy(location) if @unloadable.get(location.tape) is some(fault) =>
@@ -528,6 +582,16 @@ fn Scheduler.close_request(edit self, file: FileId, take state: FileState) {
   proved require if state is :staged { @ledger.has_space_for(file) }
   proved require if state is :lost(loss) {
     @job.catalog.files.get(Int(file)) == loss.file and @files.get(file)?.faults == loss.faults
+  }
+
+  proved require if state is :lost(loss) { not copies.has_away_copy(loss.file, @job.catalog.away) }
+  proved require if state is :in_vault {
+    @files.get(file) is some(progress) and is_in_vault(@job, file, progress.faults)
+  }
+
+  claim identical(state_of(@files, file), old state)
+  claim every other: FileId {
+    other == file or identical(state_of(@files, other), state_of(old @files, other))
   }
 
   @files[file].state = state
