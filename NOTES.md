@@ -1,7 +1,9 @@
 # Notes
 
 ## Open questions
-None.
+- Should a busy or denied tape stop a run when only a waiting shot wants it? It does, since that shot's
+  list of files in the vault would otherwise be short. Other shots are then left for the next run, which
+  is taken to be the tape's doing, and not a breach of rule 12.
 
 ## Rules that must always hold
 1. A shot is begun only when space is reserved for all its missing files, so the staging disk never
@@ -30,11 +32,11 @@ None.
   shot is already delivered. It loads no tape, and names each such tape once, in the catalog's order.
   If tapes/ itself is denied, that's named first. No other denied tape stops a run.
 - A tape that's busy or first denied during a run, in loading or reading, stops it as trouble with a disk
-  does. That holds even if it was wanted only to check a blocked or waiting shot's files.
+  does, even if it was wanted only to check a blocked or waiting shot's files.
 - Trouble with the staging disk or the output folder stops the run, and never fails a copy. The shots
   that were left are listed as unfinished, and a blocked one's list may then be incomplete.
-- An archive is refused if its tapes/ folder is missing or has none of the catalog's tapes, so that one
-  that isn't mounted doesn't look lost. That holds even if the catalog has only one tape. A denied tape
+- An archive is refused if its tapes/ folder is missing or has none of the tapes that aren't away, so that
+  one that isn't mounted doesn't look lost. That holds even if there's only one such tape. A denied tape
   counts as being there, and the refusal for denied tapes comes first.
 - Neither refusal looks at an away tape, even if its image is there. If all the tapes are away, the run
   goes ahead, so long as tapes/ exists and isn't denied.

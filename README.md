@@ -26,6 +26,7 @@ error, and this report to standard output:
 |-|-|
 | `ARCHIVE/catalog.csv` | A row for each copy of a file, with the columns `file,size,sha256,tape,offset` |
 | `ARCHIVE/tapes/LABEL` | A tape's image. A copy is the `size` bytes at its `offset` |
+| `ARCHIVE/vault.csv` | The tapes that are away, in the column `tape`. Without it, none is |
 | `SHOTS` | A CSV file with a row for each file of each chosen shot, and the columns `shot,file` |
 | `--staging FOLDER` | A folder on the staging disk |
 | `--space SIZE` | How much may be staged at once, such as `100` (bytes), `500MB` or `2GiB` |
@@ -33,17 +34,36 @@ error, and this report to standard output:
 | `--drives N` | How many drives the library has (4) |
 | `--speedup N` | How many times faster than real hardware it runs (1000) |
 
-It exits with 0 if every shot is delivered, 1 if some are blocked, 2 if it couldn't start, and 3 if a
-disk failed, a tape was denied during the run or the report couldn't be written. After that, a Ctrl-C
-or a crash, run it again: shots that are already delivered are checked and skipped.
+It exits with 0 if every shot is delivered, 1 if some are blocked, and 4 if some wait and none is
+blocked. It exits with 2 if it couldn't start, and 3 if a disk failed, a tape was busy or denied during
+the run or the report couldn't be written. After that, a Ctrl-C or a crash, run it again: shots that
+are already delivered are checked and skipped.
 
 A tape is denied if you may not read its image, or the image is a link that leads out of tapes/. If
-denied tapes have a copy of any listed file, the run doesn't start, and names them all:
+denied tapes that aren't away have a copy of any listed file, the run doesn't start, and names them all:
 
     recall: demo/archive/tapes/CEL01: access is denied
 
 The output folder has to be able to hold every shot. One that it can't, such as a shot with both `sky`
 and `Sky` on a disk that ignores case, stops the run with a message that names the file.
+
+## Tapes in the vault
+
+A file is *in the vault* if it has a copy on an away tape, and all its other copies have failed. A shot
+is *waiting* if only such files hold it back:
+
+    waiting c1
+      in the vault: sky
+        A at 0: wrong checksum
+        V at 0: away
+    delivered c2
+    fetch V: 1 file for 1 shot
+    1 of 2 shots delivered, 1 waiting, 1 tape load, 1 failed copy
+
+Shelve the tapes on the `fetch` lines, take them off vault.csv and run again. They have all the
+*awaited* files, which are those listed under waiting shots. Each line counts the awaited files on its
+tape, and the waiting shots that need any of them. Blocked shots add no tapes. A run that stops early
+names none, and lists the shots that would be waiting as unfinished.
 
 ## How sure it is
 
@@ -58,18 +78,25 @@ do to a tape or a disk is only tested.
   drive writes no more than the file's size, that a failed read leaves nothing behind, and that a
   removal is finished before its space is used again.
 - *Shared files.* While the tasks run, a staged file is removed only if no begun shot needs it. A shot
-  stays begun until it's delivered, or is given up because one of its files is lost. A shot is
-  recorded as delivered just when its hand-off has finished, even in a run that's stopping. Emptying
-  the disk when a run stops early is only tested.
+  stays begun until it's delivered, or is given up because one of its files is lost or in the vault. A
+  shot is recorded as delivered just when its hand-off has finished, even in a run that's stopping.
+  Emptying the disk when a run stops early is only tested.
 - *Lost files.* A file is recorded as lost only after each of its cataloged copies has failed, and a
   copy fails only if a drive found a fault in reading that copy or in loading its tape. After a
-  failed read, another copy is queued unless the file is lost. A tape that won't load isn't ordered
-  again. That a drive reads the right bytes, and tells a fault from a full disk or a Ctrl-C, is only
-  tested.
-- *Denied tapes.* A load or a read that's denied access never ends in a fault, so no copy
+  failed read, another copy is queued unless the file is lost or in the vault. A tape that won't load
+  isn't ordered again. That a drive reads the right bytes, and tells a fault from a full disk or a
+  Ctrl-C, is only tested.
+- *Away tapes.* An away tape is never loaded, none of its copies fails, and a file with one is never
+  recorded as lost. A file is recorded as in the vault only if it has an away copy and all its others
+  have failed. A shot that comes to its turn with such a file on record reserves no space, and doesn't
+  wait for any. That files are recorded as soon as they can be is only tested.
+- *Tapes to fetch.* The chosen tapes are away and have a copy of every awaited file, and none of them
+  could be left out. Gathering the awaited files from the waiting shots is only tested. So are that the
+  choosing always finishes, which tapes it prefers, their order and their counts.
+- *Denied and busy tapes.* A load or a read that's denied or busy never ends in a fault, so no copy
   fails for it. A run that's refused for its tapes makes no call that changes a file or a folder.
-  Which tapes have a run refused, and that a later denial stops it, are only tested.
- A shot is handed off only when all its files are staged. A folder gets a shot's name,
+  Which tapes have a run refused, and that a busy tape or a later denial stops it, are only tested.
+- *Whole shots.* A shot is handed off only when all its files are staged. A folder gets a shot's name,
   or counts as already delivered, only if every file on the list is cataloged and has passed its
   check there. The check itself, of size and SHA-256, is only tested, as is carrying each shot's
   result to its line of the report.
@@ -90,17 +117,20 @@ do to a tape or a disk is only tested.
   which would end the run.
 
 **Only tested**
-- Every shot that can be restored is delivered, each of the others is listed with all that blocks it,
-  and the run ends. That's tried on random archives, damage and orders of events. If a shot's name is
-  taken, the files that its folder already has aren't checked on tape (see NOTES.md).
+- Every shot that can be restored is delivered, each of the others is listed with all that holds it
+  back, and the run ends. So a waiting shot never keeps another from being delivered. That's tried on
+  random archives, damage, away tapes and orders of events. If a shot's name is taken, the files that
+  its folder already has aren't checked on tape (see NOTES.md).
+- If the fetched tapes are sound, the next run delivers every shot that was waiting. A run that stops
+  early names no tape to fetch.
 - The real tasks keep within the space, share the arm and read in tape order, on random archives and a
   simulated disk.
 - Swaps are few. The order of shots is a heuristic, and doesn't promise the fewest.
 - A kill, a power cut or a failing disk leaves no shot half delivered, and the next run finishes.
-- Reading the two CSV files, and writing the report.
+- Reading the CSV files, and writing the report.
 
 ## The code
 
 In src/, `scheduler` makes every decision, with `ledger` for space, `lineup` for the order of shots,
 `dispatcher` for the drives and `copies` for duplicates. `worker` has the tasks that carry them out,
-on the `library`, the `staging` disk and the `outbox`.
+on the `library`, the `staging` disk and the `outbox`. `fetch` chooses the tapes to bring from the vault.

@@ -9,7 +9,7 @@ import ./job { Job, ShotId }
 type Tape {
   rank: Size,  // A file is expected to come from the lowest-ranked tape that has it.
   is_active: Bool = false,
-  shots: Set<ShotId> = Set(),  // the waiting shots that are expected to need it
+  shots: Set<ShotId> = Set(),  // the shots in the lineup that are expected to need it
 }
 
 type Entry { position: Size, tapes: List<TapeId>, inactive_tapes: Size }
@@ -37,7 +37,7 @@ pub fn Lineup.first(self) -> ShotId? { (try @order.first()).2 }
 
 pub fn Lineup.rank(self, tape: TapeId) -> Size { @tapes[tape].rank }
 
-// How many waiting shots are expected to need this tape.
+// How many shots in the lineup are expected to need this tape.
 pub fn Lineup.demand(self, tape: TapeId) -> Size { @tapes[tape].shots.size }
 
 pub fn Lineup.remove(edit self, shot: ShotId) {
