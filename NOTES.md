@@ -1,9 +1,11 @@
 # Notes
 
 ## Open questions
-- Should a busy or denied tape stop a run when only a waiting shot wants it? It does, since that shot's
-  list of files in the vault would otherwise be short. Other shots are then left for the next run, which
-  is taken to be the tape's doing, and not a breach of rule 12.
+- Should a worn tape be read for a file that has no other copy left to try? It is, even if it has to be
+  loaded again, and even just to check a blocked or waiting shot's file. The ticket sets it aside, but then
+  the file would be called lost with a copy untried, or its shot left out, against rules 3 and 5.
+- Should such a file wait instead, if it has a duplicate that's away? It doesn't: the worn tape is read,
+  since a file is in the vault only once its other copies have failed, and rule 5 has the shot delivered.
 
 ## Rules that must always hold
 1. A shot is begun only when space is reserved for all its missing files, so the staging disk never
@@ -20,6 +22,9 @@
 10. An away tape is never loaded. Its copies never fail, so a file with one is never called lost.
 11. The tapes to fetch have a copy of every awaited file, and none of them could be left out.
 12. A waiting shot never keeps another from being delivered.
+13. A tape is called worn just when at least `--worn-after` of its copies have failed in reading in this run.
+14. Without `--worn-after`, no tape is worn, and failed reads never count against a tape's other copies.
+15. A worn tape is read only for a file whose copies on tapes that aren't worn have all failed or are away.
 
 ## Other rules
 - A copy fails if its tape won't load, can't be read, ends too soon or has the wrong checksum, unless
@@ -33,6 +38,9 @@
   If tapes/ itself is denied, that's named first. No other denied tape stops a run.
 - A tape that's busy or first denied during a run, in loading or reading, stops it as trouble with a disk
   does, even if it was wanted only to check a blocked or waiting shot's files.
+- A tape that's worn is still named as worn if it later won't load.
+- A duplicate on a tape that won't load is counted as failed before the file turns to a worn tape.
+- A worn tape stays in its drive until that drive is wanted for another.
 - Trouble with the staging disk or the output folder stops the run, and never fails a copy. The shots
   that were left are listed as unfinished, and a blocked one's list may then be incomplete.
 - An archive is refused if its tapes/ folder is missing or has none of the tapes that aren't away, so that
