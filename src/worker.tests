@@ -296,6 +296,16 @@ test "a tape that's busy in loading or reading stops the run, and fails no copy"
   expect Fs.files.keys() == ["tapes/A", "tapes/B"]
 }
 
+test "a busy or denied tape stops the run even if only a waiting shot wants it" {
+  Fs.write_file("tapes/A", "cel")
+  worker = worker_for("V: sky; A: cel", "c1: sky cel", speedup: 1, away: "V")
+  is_busy = each(true, false)
+  Disk.open.answer_next(:failed(if is_busy { :busy } else { :denied }))
+  summary = worker.run(6, 1)
+  expect summary.trouble == io.error("tapes/A", if is_busy { :busy } else { :denied }).unquoted()
+  expect summary.outcomes == [:unfinished] and summary.totals.failed_copies == 0
+}
+
 test "trouble with the staging disk fails no copy, even if it shows only on closing a file" {
   Fs.write_file("tapes/A", "sky")
   worker = worker_for("A: sky", "c1: sky", speedup: 1)
