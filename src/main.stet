@@ -14,6 +14,7 @@ import ./outbox { Outbox }
 import ./report
 import ./rows
 import ./staging { Staging }
+import ./wear { WornAfter }
 import ./worker { Worker }
 
 // Restores animated shots from archive tapes.
@@ -25,6 +26,7 @@ data Options {
   out: cli.File,            // where the finished shots go
   drives: Drives = 4,       // how many drives the library has
   speedup: Speedup = 1000,  // how many times faster than real hardware the library runs
+  worn_after: WornAfter?,   // set a tape aside once this many of its copies have failed in reading
 }
 
 Options is cli.Cli {
@@ -91,7 +93,7 @@ fn recall(options: Options) -> u8 {
     }
   }
 
-  summary = worker.run(options.space.bytes, options.drives)
+  summary = worker.run(options.space.bytes, options.drives, options.worn_after)
 
   // Only a signal puts a time limit on this, which `main` enforces.
   tasks.uncanceled(forever, () => io.write_stdout(report.render(worker.job, summary))) catch e {

@@ -773,3 +773,59 @@ test "one trip to the vault delivers every shot that was waiting" (seed: u32) wi
     expect named_in(second, "blocked") == named_in(first, "blocked")
   })
 }
+
+test "--worn-after takes only a whole number, 1 or more" with scenarios {
+  with_archive("A: sky", "c1: sky", () => {
+    value = each("0", "-1", "1.5", "two", "99999999999999999999", "")
+    result = run_command("{command} --space 100 --worn-after {value}")
+    expect result.exit_code == 2 and result.stdout == "" and result.stderr.contains("worn-after")
+    expect result.stderr.replace("worn-after", "drives")
+      == run_command("{command} --space 100 --drives {value}").stderr
+  })
+}
+
+// The report of a run with one drive, which has to end with this code.
+fn report_with(options: Str, exit_code: Int = 0) -> Text {
+  result = run_command("{command} --drives 1 {options}")
+  expect result.exit_code == exit_code
+  result.stdout
+}
+
+test "each tape's failed reads are counted apart, and afresh in each run" with scenarios {
+  with_archive("A: sky ren; B: sky ren; C: mio sea; D: mio sea", "c1: sky ren; c2: mio sea", () => {
+    damage("A", "sky")
+    damage("C", "mio")
+    for _ in 0..2 {
+      expect report_with("--space 100 --worn-after 2")
+        == "delivered c1\ndelivered c2\n2 of 2 shots delivered, 4 tape loads, 2 failed copies\n"
+      main_host().run_function(() => io.remove_tree("out") catch e { panic("{e}") })
+    }
+  })
+}
+
+test "a tape that won't load isn't worn" with scenarios {
+  with_archive("A: sky ren; B: ren", "c1: sky; c2: ren", () => {
+    remove_file("archive/tapes/A")
+    expect report_with("--space 100 --worn-after 1", exit_code: 1) == """
+      blocked c1
+        lost: sky
+          A at 0: the tape won't load (no such file or folder)
+      delivered c2
+      1 of 2 shots delivered, 2 tape loads, 1 failed copy
+
+      """
+  })
+}
+
+test "a run that stops early still names its worn tapes" with scenarios {
+  with_archive("A: sky; B: sky", "c1: sky", () => {
+    damage("A", "sky")
+    process = scenarios.start_command("{command} --space 1K --speedup 1 --drives 1 --worn-after 1")
+    expect process.wait_for_exit(30s) is none
+    exit_code = each(3, 130)
+    if exit_code == 3 { deny("B", :unreadable) } else { process.signal(:int) }
+    expect process.wait_for_exit(1m) == exit_code
+    expect process.stdout()
+      == "unfinished c1\nworn A\n0 of 1 shot delivered, 2 tape loads, 1 failed copy\n"
+  })
+}

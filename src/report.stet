@@ -1,11 +1,12 @@
-// The list of delivered shots, of what holds the others back, and of the tapes to fetch.
-import ./catalog { File, FileId }
+// The list of delivered shots, of what holds the others back, and of the tapes to treat or fetch.
+import ./catalog { File, FileId, TapeId }
 import ./copies { Faults, Loss }
 import ./fetch
 import ./job { Job }
 
 pub data Summary {
   outcomes: List<Outcome>,  // one for each of the job's shots
+  worn: List<TapeId>,       // in the catalog's order
   totals: Totals,
   trouble: Text?,  // why the run stopped early, if it did
 }
@@ -34,7 +35,7 @@ pub data Totals { tape_loads: Size, failed_copies: Size }
 pub fn Outcome.is_delivered(self) -> Bool { self is :delivered | :delivered_earlier }
 
 pub fn render(job: Job, summary: Summary) -> Text {
-  Summary { outcomes, totals, .. } = summary
+  Summary { outcomes, worn, totals, .. } = summary
   var text = ""
   for at, outcome in outcomes {
     name = job.shots[at].name
@@ -48,6 +49,7 @@ pub fn render(job: Job, summary: Summary) -> Text {
     }
   }
 
+  for tape in worn { text += "worn {job.catalog.tapes[tape]}\n" }
   text += list_fetches(job, outcomes)
   delivered = outcomes.count(outcome => outcome.is_delivered())
   text += "{delivered.with_commas()} of {outcomes.size.with_noun("shot", "shots")} delivered, "

@@ -10,6 +10,7 @@ import ./job { Job, ShotId }
 import ./ledger { Ledger }
 import ./lineup { Lineup }
 import ./report { Blocker, Outcome, Totals, VaultFile }
+import ./wear { Wear, WornAfter }
 
 // Work for a drive. A file that no begun shot needs has no space, so it's read without being kept,
 // just to learn whether it's lost or in the vault.
@@ -36,6 +37,7 @@ pub type Scheduler {
   ledger: Ledger,
   lineup: Lineup,
   dispatcher: Dispatcher,
+  wear: Wear,
   files: Map<FileId, Progress>,
   open_requests: Size = 0,  // how many files are :queued or :reading
   unloadable: Map<TapeId, Fault> = Map(),
@@ -212,6 +214,7 @@ pub fn Scheduler.new(
   shots: [ShotId],
   space: Size,
   drives: Size,
+  worn_after: WornAfter?,
 ) -> Scheduler {
   claim result.ledger.capacity == space
 
@@ -221,7 +224,8 @@ pub fn Scheduler.new(
   }
 
   ledger = Ledger(space, SideTable.filled_by(job.catalog.files, file => file.size))
-  Scheduler { ledger, lineup: Lineup(job, shots), dispatcher: Dispatcher(drives), files, job }
+  lineup = Lineup(job, shots)
+  Scheduler { ledger, lineup, dispatcher: Dispatcher(drives), wear: Wear(worn_after), files, job }
 }
 
 // Has a file read just to learn whether it's lost or in the vault, for a shot that isn't being
@@ -329,6 +333,7 @@ pub fn Scheduler.read_failed(edit self, read: Read, fault: Fault) {
   }
 
   @files[read.file].faults[read.location] = fault
+  _ = @wear.count_failure(read.location.tape)
   @try_next_copy(read.file)
 }
 
@@ -399,6 +404,9 @@ pub fn Scheduler.outcome(self, shot: ShotId) -> Outcome {
   if blockers.all(blocker => blocker is :in_vault(_)) { return :waiting(@vault_files(shot)) }
   :blocked(blockers)
 }
+
+// In the catalog's order.
+pub fn Scheduler.worn_tapes(self) -> List<TapeId> { @wear.worn.keys().sorted() }
 
 pub fn Scheduler.totals(self) -> Totals {
   failed_copies = @files.map((_, progress) => progress.faults.size).sum()

@@ -7,6 +7,7 @@ type Referee {
   scheduler: Scheduler,
   job: Job,
   space: Size,
+  worn_after: WornAfter?,
   bad_copies: Set<Location> = Set(),
   bad_tapes: Set<TapeId> = Set(),
   frail_copies: Set<Location> = Set(),  // These go bad once they've been used.
@@ -24,12 +25,13 @@ type Referee {
   reads: List<Text> = [],
 }
 
-fn Referee.new(take job: Job, space: Size, drives: Size) -> Referee {
-  scheduler = Scheduler(Frozen.of(job), job.shot_ids(), space, drives)
+fn Referee.new(take job: Job, space: Size, drives: Size, worn_after: WornAfter? = none) -> Referee {
+  scheduler = Scheduler(Frozen.of(job), job.shot_ids(), space, drives, worn_after)
   Referee {
     scheduler,
     job,
     space,
+    worn_after,
     loaded: List.filled(drives, none),
     heads: List.filled(drives, 0),
     orders: List.filled(drives, none),
@@ -184,6 +186,7 @@ fn Referee.play(edit self, pick: fn(Size) -> Size) {
 
   expect @chore is some(:stop) and @orders.all(order => order is some(:stop))
   expect @on_disk.is_empty() and @scheduler.delivered == @handed_off
+  expect @scheduler.worn_tapes() == @job.catalog.all_tapes().filter(tape => @is_worn(tape))
   for shot in @job.shot_ids() {
     @check_reasons(shot)
     if @frail_copies.is_empty() and @frail_tapes.is_empty() { @check_outcome(shot) }
@@ -262,6 +265,10 @@ fn Referee.check_outcome(self, shot: ShotId) {
 
 fn Referee.is_away(self, at: Location) -> Bool { @job.catalog.away.has(at.tape) }
 
+fn Referee.is_worn(self, tape: TapeId) -> Bool {
+  @worn_after is some(limit) and @failed_copies.count(at => at.tape == tape) >= limit
+}
+
 fn played(tapes: Str, shots: Str, space: Size, drives: Size, away: Str = "") -> Referee {
   var referee = Referee(job_of(tapes, shots, away), space, drives)
   referee.play(_ => 0)
@@ -312,6 +319,26 @@ test "they hold too with any tapes away, whether or not the others wear out" (se
       if rng.below(20) == 0 { _ = referee.bad_tapes.add(location.tape) }
       if wears_out and rng.below(2) == 0 { _ = referee.frail_copies.add(location) }
       if wears_out and rng.below(6) == 0 { _ = referee.frail_tapes.add(location.tape) }
+    }
+
+    referee.play(players => rng.below(players))
+  }
+}
+
+test "they hold too if tapes are worn after a few failed reads" (seed: u32) {
+  var rng = random.new(seed)
+  for round in 0..10 {
+    tapes = random_sketch(edit rng, 5, 9)
+    away = if round % 2 == 0 { random_away(edit rng, tapes) } else { "" }
+    job = job_of(tapes, random_sketch(edit rng, 10, 4), away)
+    (space, drives) = (3 + rng.below(20), 1 + rng.below(3))
+    var referee = Referee(job, space, drives, worn_after: 1 + rng.below(3))
+    is_frail = round % 3 == 0
+    for location in job.catalog.files.flat_map(file => file.copies) {
+      if rng.below(5) < 2 { _ = referee.bad_copies.add(location) }
+      if rng.below(30) == 0 { _ = referee.bad_tapes.add(location.tape) }
+      if is_frail and rng.below(2) == 0 { _ = referee.frail_copies.add(location) }
+      if is_frail and rng.below(6) == 0 { _ = referee.frail_tapes.add(location.tape) }
     }
 
     referee.play(players => rng.below(players))

@@ -11,6 +11,7 @@ import ./outbox { Found, Outbox }
 import ./report { Blocker, Outcome, Summary }
 import ./scheduler { Chore, Read, Scheduler }
 import ./staging { Staging }
+import ./wear { WornAfter }
 
 shared port Schedule = Scheduler {
   verify,
@@ -23,6 +24,7 @@ shared port Schedule = Scheduler {
   handed_off,
   outcome,
   blockers,
+  worn_tapes,
   totals,
 }
 
@@ -39,12 +41,12 @@ pub data Worker {
 
 // Works until every shot is delivered, waiting or blocked, or until a disk fails, a tape is denied
 // or busy, or the task is canceled.
-pub fn Worker.run(self, space: Size, drives: Int) -> Summary {
-  claim before Scheduler.new(_, _, given, _) { given == space }
+pub fn Worker.run(self, space: Size, drives: Int, worn_after: WornAfter? = none) -> Summary {
+  claim before Scheduler.new(_, _, given, _, _) { given == space }
 
   wanted = @job.shot_ids().filter(shot => @found[shot] is :nothing)
   busy_drives = min(drives, @job.catalog.tapes.size)  // Any others would stay empty.
-  with Schedule = Scheduler(@job, wanted, space, busy_drives), Arm = library.new_arm() {
+  with Schedule = Scheduler(@job, wanted, space, busy_drives, worn_after), Arm = library.new_arm() {
     for found in @found.items {
       :something_else(missing) = found else continue
       for file in missing { Schedule.verify(file) }
@@ -60,7 +62,7 @@ pub fn Worker.run(self, space: Size, drives: Int) -> Summary {
     }
 
     outcomes = @job.shot_ids().map(shot => @outcome(shot, has_stopped_early: trouble is not none))
-    Summary { outcomes, totals: Schedule.totals(), trouble }
+    Summary { outcomes, worn: Schedule.worn_tapes(), totals: Schedule.totals(), trouble }
   }
 }
 
