@@ -35,8 +35,14 @@ pub spec fn is_in_vault(file: File, faults: Faults, away: Set<TapeId>) -> Bool {
 
 pub type Verdict = try_copy(Location) | in_vault | lost(Loss)
 
-// Picks the cheapest copy that isn't away and hasn't failed.
-pub fn choose(file: File, faults: Faults, away: Set<TapeId>, cost: fn(Location) -> Int) -> Verdict {
+// Picks the cheapest copy that isn't away and hasn't failed. One on a worn tape is the last resort.
+pub fn choose(
+  file: File,
+  faults: Faults,
+  away: Set<TapeId>,
+  worn: Set<TapeId>,
+  cost: fn(Location) -> Int,
+) -> Verdict {
   claim match result {
     :try_copy(location) =>
       file.copies.has(location) and not faults.has(location) and not away.has(location.tape)
@@ -47,7 +53,7 @@ pub fn choose(file: File, faults: Faults, away: Set<TapeId>, cost: fn(Location) 
   claim if result is :lost(_) { not has_away_copy(file, away) }
 
   untried = file.copies.filter(location => not faults.has(location) and not away.has(location.tape))
-  if untried.min_by(cost) is some(best) { return :try_copy(best) }
+  if untried.min_by(at => (worn.has(at.tape), cost(at))) is some(best) { return :try_copy(best) }
   if file.copies.any(location => away.has(location.tape)) { return :in_vault }
   :lost(Loss { file, faults })
 }

@@ -143,7 +143,7 @@ pub fn Dispatcher.unloaded(edit self, drive: DriveId) { @drives[drive].outgoing 
 
 // Empties a drive whose tape won't load, and returns the requests that were queued for that tape.
 pub fn Dispatcher.abandon_tape(edit self, drive: DriveId, tape: TapeId) -> List<Request> {
-  require @drives[drive].tape == tape
+  require @drives[drive].tape == tape and @requests.has(tape)
   claim every other: Request {
     @is_queued(other) == (other.location.tape != tape and (old self).is_queued(other))
   }
@@ -156,7 +156,12 @@ pub fn Dispatcher.abandon_tape(edit self, drive: DriveId, tape: TapeId) -> List<
   claim every i, request in result { not result[..i].has(request) }
 
   @drives[drive].tape = none
-  queue = @requests.swap_remove(tape) else panic("a tape is loaded for its requests")
+  @withdraw(tape)
+}
+
+// Takes back the requests that are queued for this tape, in tape order.
+pub fn Dispatcher.withdraw(edit self, tape: TapeId) -> List<Request> {
+  queue = @requests.swap_remove(tape) else return []
   queue.keys().map(((offset, file)) => Request { file, location: Location { tape, offset } })
 }
 

@@ -829,3 +829,83 @@ test "a run that stops early still names its worn tapes" with scenarios {
       == "unfinished c1\nworn A\n0 of 1 shot delivered, 2 tape loads, 1 failed copy\n"
   })
 }
+
+test "a worn tape is set aside at once, for shots that are already begun" with scenarios {
+  files = "sky ren mio sea inn"
+  with_archive("A: {files}; B: {files}", "c1: sky ren; c2: mio sea inn", () => {
+    for file in ["sky", "mio", "sea"] { damage("A", file) }
+    (option, worn, failed) = each(("--worn-after 2", "worn A\n", 2), ("", "", 3))
+    expect report_with("--space 100 {option}") == """
+      delivered c1
+      delivered c2
+      {worn}2 of 2 shots delivered, 2 tape loads, {failed} failed copies
+
+      """
+  })
+}
+
+test "a worn tape is set aside for later shots too" with scenarios {
+  with_archive("A: sky ren; B: sky; C: ren", "c1: sky; c2: ren", () => {
+    for file in ["sky", "ren"] { damage("A", file) }
+    expect report_with("--space 3 --worn-after 1")
+      == "delivered c1\ndelivered c2\nworn A\n2 of 2 shots delivered, 3 tape loads, 1 failed copy\n"
+  })
+}
+
+test "worn tapes are named in the catalog's order" with scenarios {
+  tapes = "Z: sky; Z2: sky; A: mio sea inn; A2: mio sea inn"
+  with_archive(tapes, "c1: mio sea inn; c2: sky", () => {
+    damage("Z", "sky")
+    for file in ["mio", "sea", "inn"] { damage("A", file) }
+    expect report_with("--space 100 --worn-after 1") == """
+      delivered c1
+      delivered c2
+      worn Z
+      worn A
+      2 of 2 shots delivered, 4 tape loads, 2 failed copies
+
+      """
+  })
+}
+
+test "worn tapes come before the tapes to fetch, and leave the exit code alone" with scenarios {
+  with_archive("A: ren mio; B: ren mio; V: sky", "c1: sky; c2: ren mio", () => {
+    for file in ["ren", "mio"] { damage("A", file) }
+    send_away("V")
+    expect report_with("--space 100 --worn-after 1", exit_code: 4) == """
+      waiting c1
+        in the vault: sky
+          V at 0: away
+      delivered c2
+      worn A
+      fetch V: 1 file for 1 shot
+      1 of 2 shots delivered, 1 waiting, 2 tape loads, 1 failed copy
+
+      """
+  })
+}
+
+test "a worn tape is still read for a file that has no other copy on site" with scenarios {
+  with_archive("A: sky ren mio sea; B: sky; V: mio", "c1: sky ren mio; c2: sea", () => {
+    for file in ["sky", "sea"] { damage("A", file) }
+    send_away("V")
+    expect report_with("--space 100 --worn-after 1", exit_code: 1) == """
+      delivered c1
+      blocked c2
+        lost: sea
+          A at 9: wrong checksum
+      worn A
+      1 of 2 shots delivered, 2 tape loads, 2 failed copies
+
+      """
+  })
+}
+
+test "a worn tape is loaded again if the duplicate fails too" with scenarios {
+  with_archive("A: sky ren; B: sky ren", "c1: sky ren", () => {
+    damage("A", "sky")
+    damage("B", "ren")
+    expect report_with("--space 100 --worn-after 1")
+      == "delivered c1\nworn A\nworn B\n1 of 1 shot delivered, 3 tape loads, 2 failed copies\n"
+  })
+}

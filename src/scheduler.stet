@@ -200,11 +200,17 @@ spec fn Scheduler.is_spare(self, file: FileId) -> Bool {
   state_of(@files, file) is :staged and not @ledger.is_needed(file)
 }
 
+spec fn Scheduler.is_same_or_requeued(self, file: FileId, earlier: FileState) -> Bool {
+  state = state_of(@files, file)
+  identical(state, earlier)
+    or (earlier is :queued(at) and @wear.worn.has(at.tape) and state is :queued(_))
+}
+
 // Whether the file isn't settled, and no drive is going to read it.
 spec fn Scheduler.lacks_a_copy(self, file: FileId) -> Bool {
   match state_of(@files, file) {
     :on_tape | :reading(_) => true
-    :queued(location) => @unloadable.has(location.tape)
+    :queued(location) => not @dispatcher.is_queued(Request { file, location })
     :staged | :in_vault | :lost(_) => false
   }
 }
@@ -314,12 +320,13 @@ pub fn Scheduler.read_succeeded(edit self, read: Read) {
 pub fn Scheduler.read_failed(edit self, read: Read, fault: Fault) {
   require @is_under_way(read)
 
-  // It turns to another copy unless the file is in the vault or lost, and no other file leaves the
-  // disk.
+  // It turns to another copy unless the file is in the vault or lost.
   claim state_of(@files, read.file) is :in_vault | :lost(_)
     or (state_of(@files, read.file) is :queued(next) and next != read.location)
+
+  // Any other file is left as it was, or if it was queued on a worn tape, is queued again.
   claim every other: FileId {
-    other == read.file or identical(state_of(@files, other), state_of(old @files, other))
+    other == read.file or @is_same_or_requeued(other, state_of(old @files, other))
   }
 
   claim every file: FileId {
@@ -333,8 +340,14 @@ pub fn Scheduler.read_failed(edit self, read: Read, fault: Fault) {
   }
 
   @files[read.file].faults[read.location] = fault
-  _ = @wear.count_failure(read.location.tape)
+
+  // If this wears the tape out, the files that are queued on it choose their copies again.
+  tape = read.location.tape
+  var withdrawn = List<Request>()
+  if @wear.count_failure(tape) { withdrawn = @dispatcher.withdraw(tape) }
+
   @try_next_copy(read.file)
+  for request in withdrawn { @try_next_copy(request.file) }
 }
 
 // Returns none if there's nothing to do until something changes. The caller has to finish each
@@ -566,7 +579,8 @@ fn Scheduler.try_next_copy(edit self, file: FileId) {
     }
 
     listed = @job.catalog.files[file]
-    match copies.choose(listed, @files[file].faults, @job.catalog.away, at => @cost_of(at.tape)) {
+    away = @job.catalog.away
+    match copies.choose(listed, @files[file].faults, away, @wear.worn, at => @cost_of(at.tape)) {
       :in_vault => return @close_request(file, :in_vault)
       :lost(loss) => return @close_request(file, :lost(Box.of(loss)))
       :try_copy(location) if @unloadable.get(location.tape) is some(fault) =>

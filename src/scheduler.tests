@@ -66,6 +66,7 @@ fn Referee.begin_order(edit self, drive: Size, order: Order) {
 fn Referee.begin_read(edit self, drive: Size, read: Read) {
   expect @loaded[drive] == read.location.tape
   expect @job.catalog.files[read.file].copies.has(read.location)
+  if @is_worn(read.location.tape) { expect not @has_sound_copy_left(read.file) }
   if read.is_kept { expect @on_disk.add(read.file) }
   expect @on_disk.keys().sum(file => @job.catalog.files[file].size) <= @space
 
@@ -267,6 +268,13 @@ fn Referee.is_away(self, at: Location) -> Bool { @job.catalog.away.has(at.tape) 
 
 fn Referee.is_worn(self, tape: TapeId) -> Bool {
   @worn_after is some(limit) and @failed_copies.count(at => at.tape == tape) >= limit
+}
+
+// Whether the file has a copy that's worth trying, on a tape that isn't worn.
+fn Referee.has_sound_copy_left(self, file: FileId) -> Bool {
+  @job.catalog.files[file].copies.any(at => {
+    not (@is_worn(at.tape) or @is_away(at) or @failed_tapes.has(at.tape) or @failed_copies.has(at))
+  })
 }
 
 fn played(tapes: Str, shots: Str, space: Size, drives: Size, away: Str = "") -> Referee {

@@ -226,6 +226,38 @@ test "after a read error, the file comes from its duplicate" {
   expect summary.totals.tape_loads == 2 and summary.totals.failed_copies == 1
 }
 
+test "a read error, a tape that ends too soon and a wrong checksum each count toward wear" {
+  Fs.write_file("tapes/A", "ab?d")
+  Fs.write_file("tapes/B", "abcdef")
+  worker = worker_for("A: a b c d e f; B: a b c d e f", "c1: a b c d e f", speedup: 1)
+  Disk.read_at.answer_next(:failed(:other))
+  limit = each(1..=5)
+  summary = worker.run(6, 1, worn_after: limit)
+  expect summary.outcomes == [:delivered] and summary.totals.failed_copies == min(limit, 4)
+  expect summary.worn.is_empty() == (limit == 5)
+}
+
+test "worn tapes change no shot's outcome, with the real drives working at once" (seed: u32) {
+  var rng = random.new(seed)
+  (tapes, shots) = (random_sketch(edit rng, 6, 9), random_sketch(edit rng, 6, 3))
+  (space, drives, limit) = (5 + rng.below(12), 2 + rng.below(3), 1 + rng.below(2))
+  speedup = 100.pow(rng.below(4))
+  _ = write_tapes(edit rng, tapes)
+  summary = always(
+    () => staged_bytes() <= space,
+    () => worker_for(tapes, shots, speedup, away: "n0").run(space, drives, worn_after: limit),
+  )
+
+  failed_on = Schedule.read_failed.calls.map(call => call.args.read.location.tape)
+  for tape in job_of(tapes, shots).catalog.all_tapes() {
+    expect summary.worn.has(tape) == (failed_on.count(other => other == tape) >= limit)
+  }
+
+  io.remove_tree("out")
+  plain = worker_for(tapes, shots, speedup, away: "n0").run(space, drives)
+  expect summary.trouble is none and summary.outcomes == plain.outcomes and plain.worn.is_empty()
+}
+
 test "whenever tapes are denied, only damaged copies fail, and the next run finishes" (seed: u32) {
   var rng = random.new(seed)
   (tapes, shots) = (random_sketch(edit rng, 6, 5), random_sketch(edit rng, 6, 2))
