@@ -57,9 +57,14 @@ pub fn Lineup.set_active(edit self, tape: TapeId, is_active: Bool) {
   }
 }
 
-// Expects this tape's files from their other copies from now on.
-pub fn Lineup.avoid(edit self, job: Job, tape: TapeId) {
-  @tapes[tape].rank = @tapes.items.size
+// Expects a worn tape's files from their other copies from now on.
+pub fn Lineup.set_aside(edit self, job: Job, tape: TapeId) { @demote(job, tape, @tapes.items.size) }
+
+// The same for a tape that won't load, to which even a worn one is preferred.
+pub fn Lineup.avoid(edit self, job: Job, tape: TapeId) { @demote(job, tape, @tapes.items.size + 1) }
+
+fn Lineup.demote(edit self, job: Job, tape: TapeId, rank: Size) {
+  @tapes[tape].rank = rank
   for shot in @tapes[tape].shots.keys() {
     position = @entries[shot].position
     @remove(shot)

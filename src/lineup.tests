@@ -35,6 +35,17 @@ test "one tape that has everything is preferred to two, until it has to be avoid
   expect [0, 1, 2].map(n => lineup.demand(TapeId(n))) == [1, 1, 0]
 }
 
+test "a file is expected from a worn tape only if its duplicate won't load" {
+  job = job_of("A: a; B: a", "x: a")
+  (worn, other) = each((TapeId(0), TapeId(1)), (TapeId(1), TapeId(0)))
+  var lineup = Lineup(job, job.shot_ids())
+  lineup.set_aside(job, worn)
+  expect lineup.demand(worn) == 0 and lineup.demand(other) == 1
+
+  lineup.avoid(job, other)
+  expect lineup.demand(worn) == 1 and lineup.demand(other) == 0
+}
+
 test "shots are lined up by the tapes that aren't away, even once one has to be avoided" {
   job = job_of(
     "All: a1 b1 a2 b2 v; A: a1 a2; B: b1 b2",

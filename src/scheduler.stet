@@ -344,7 +344,10 @@ pub fn Scheduler.read_failed(edit self, read: Read, fault: Fault) {
   // If this wears the tape out, the files that are queued on it choose their copies again.
   tape = read.location.tape
   var withdrawn = List<Request>()
-  if @wear.count_failure(tape) { withdrawn = @dispatcher.withdraw(tape) }
+  if @wear.count_failure(tape) {
+    @lineup.set_aside(@job, tape)
+    withdrawn = @dispatcher.withdraw(tape)
+  }
 
   @try_next_copy(read.file)
   for request in withdrawn { @try_next_copy(request.file) }

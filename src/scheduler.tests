@@ -376,6 +376,20 @@ test "once a tape won't load, its shots are lined up again by their duplicates" 
   expect loads_with_snapped([0], tapes, shots) == ["All", "A", "B"]
 }
 
+// The first copy on the first tape is bad, and that's enough for the tape to be worn.
+fn loads_with_first_worn(tapes: Str, shots: Str) -> List<Text> {
+  var referee = Referee(job_of(tapes, shots), space: 2, drives: 1, worn_after: 1)
+  _ = referee.bad_copies.add(Location { tape: TapeId(0), offset: 0 })
+  referee.play(_ => 0)
+  referee.loads
+}
+
+test "once a tape is worn, its shots are lined up again by their duplicates" {
+  tapes = "All: a1 b1 a2 b2 a3 b3; A: a1 a2 a3; B: b1 b2 b3"
+  shots = "u: a1; v: b1; w: a2; x: b2; y: a3; z: b3"
+  expect loads_with_first_worn(tapes, shots) == ["All", "A", "B"]
+}
+
 test "with room for everything, each tape is loaded once and read in one pass" {
   referee = played("A: a1 a2 a3; B: b1 b2", "x: b2 a3; y: a2 b1; z: b2 a1", space: 99, drives: 1)
   expect referee.loads == ["A", "B"]
