@@ -161,6 +161,17 @@ pub fn Dispatcher.abandon_tape(edit self, drive: DriveId, tape: TapeId) -> List<
 
 // Takes back the requests that are queued for this tape, in tape order.
 pub fn Dispatcher.withdraw(edit self, tape: TapeId) -> List<Request> {
+  claim every other: Request {
+    @is_queued(other) == (other.location.tape != tape and (old self).is_queued(other))
+  }
+
+  claim every other: TapeId { @wants(other) == (other != tape and (old self).wants(other)) }
+  claim every request in result {
+    request.location.tape == tape and (old self).is_queued(request)
+  }
+
+  claim every i, request in result { not result[..i].has(request) }
+
   queue = @requests.swap_remove(tape) else return []
   queue.keys().map(((offset, file)) => Request { file, location: Location { tape, offset } })
 }

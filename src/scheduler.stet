@@ -32,6 +32,11 @@ type Progress {
 
 fn Progress.spare_key(self, file: FileId) -> (Size, FileId) { (@turns_left, file) }
 
+fn Progress.fail_copy(edit self, location: Location, fault: Fault) {
+  @faults[location] = fault
+  @state = :on_tape
+}
+
 pub type Scheduler {
   job: Frozen<Job>,
   ledger: Ledger,
@@ -126,7 +131,18 @@ pub type Scheduler {
     if progress.state is :in_vault { is_in_vault(@job, file, progress.faults) }
   }
 
+  // A copy that's queued or being read is cataloged, on site and hasn't failed, so none fails
+  // twice.
+  claim every file: FileId {
+    if copy_in_hand(state_of(@files, file)) is some(at) { is_untried(@job, @files, file, at) }
+  }
+
+  claim every method { keeps_all_faults(@files, old @files) }
   claim every method { identical(@job, old @job) }
+
+  // Only a failed read wears a tape.
+  claim every method except [read_failed] { identical(@wear, old @wear) }
+  claim every method { @wear.limit == old @wear.limit }
 
   // A copy fails only when a drive says so, of that copy or of its tape.
   claim every method except [read_failed] {
@@ -159,6 +175,29 @@ spec fn has_failed(files: Map<FileId, Progress>, file: FileId, location: Locatio
   files.get(file) is some(progress) and progress.faults.has(location)
 }
 
+spec fn keeps_all_faults(files: Map<FileId, Progress>, earlier: Map<FileId, Progress>) -> Bool {
+  every file: FileId {
+    every at: Location {
+      if has_failed(earlier, file, at) { has_failed(files, file, at) }
+    }
+  }
+}
+
+spec fn copy_in_hand(state: FileState) -> Location? {
+  match state {
+    :queued(location) => location
+    :reading(read) => read.location
+    else => none
+  }
+}
+
+spec fn is_untried(job: Job, files: Map<FileId, Progress>, file: FileId, at: Location) -> Bool {
+  job.catalog.files.get(Int(file)) is some(listed)
+    and listed.copies.has(at)
+    and not job.catalog.away.has(at.tape)
+    and not has_failed(files, file, at)
+}
+
 spec fn is_in_vault(job: Job, file: FileId, faults: Faults) -> Bool {
   job.catalog.files.get(Int(file)) is some(listed)
     and copies.is_in_vault(listed, faults, job.catalog.away)
@@ -177,6 +216,21 @@ spec fn keeps_all_on_disk(files: Map<FileId, Progress>, earlier: Map<FileId, Pro
 spec fn keeps_all_in_vault(files: Map<FileId, Progress>, earlier: Map<FileId, Progress>) -> Bool {
   every file: FileId {
     if state_of(earlier, file) is :in_vault { state_of(files, file) is :in_vault }
+  }
+}
+
+// Only these requests' files have changed, and each is queued unless its tape won't load.
+spec fn are_requeued(
+  files: Map<FileId, Progress>,
+  earlier: Map<FileId, Progress>,
+  requests: [Request],
+  unloadable: Map<TapeId, Fault>,
+) -> Bool {
+  every file: FileId {
+    identical(state_of(files, file), state_of(earlier, file))
+      or (state_of(earlier, file) is :queued(location)
+        and requests.has(Request { file, location })
+        and (state_of(files, file) is :queued(_) or unloadable.has(location.tape)))
   }
 }
 
@@ -206,6 +260,13 @@ spec fn Scheduler.is_same_or_requeued(self, file: FileId, earlier: FileState) ->
     or (earlier is :queued(at) and @wear.worn.has(at.tape) and state is :queued(_))
 }
 
+// Whether the request has left its tape's queue, and its file hasn't chosen a copy since.
+spec fn Scheduler.is_withdrawn(self, request: Request) -> Bool {
+  state_of(@files, request.file) is :queued(location)
+    and location == request.location
+    and not @dispatcher.is_queued(request)
+}
+
 // Whether the file isn't settled, and no drive is going to read it.
 spec fn Scheduler.lacks_a_copy(self, file: FileId) -> Bool {
   match state_of(@files, file) {
@@ -223,6 +284,8 @@ pub fn Scheduler.new(
   worn_after: WornAfter?,
 ) -> Scheduler {
   claim result.ledger.capacity == space
+  claim result.wear.limit == worn_after
+  claim every tape: TapeId { result.wear.failures_on(tape) == 0 }
 
   var files = Map<FileId, Progress>()
   for shot in shots {
@@ -290,17 +353,7 @@ pub fn Scheduler.load_failed(edit self, drive: DriveId, tape: TapeId, fault: Fau
   @unloadable[tape] = fault
   @lineup.set_active(tape, false)
   @lineup.avoid(@job, tape)
-  requests = @dispatcher.abandon_tape(drive, tape)
-  for at, request in requests {
-    invariant every other: TapeId {
-      @unloadable.has(other) == (other == tape or (old @unloadable).has(other))
-    }
-
-    invariant keeps_all_on_disk(@files, old @files)
-    invariant every left in requests[at..] { @lacks_a_copy(left.file) }
-
-    @try_next_copy(request.file)
-  }
+  @requeue(@dispatcher.abandon_tape(drive, tape))
 }
 
 pub fn Scheduler.read_succeeded(edit self, read: Read) {
@@ -339,7 +392,15 @@ pub fn Scheduler.read_failed(edit self, read: Read, fault: Fault) {
     }
   }
 
-  @files[read.file].faults[read.location] = fault
+  // It counts once, against its own tape, and is a copy that hadn't failed before.
+  claim not has_failed(old @files, read.file, read.location)
+  claim has_failed(@files, read.file, read.location)
+  claim every tape: TapeId {
+    added = if tape == read.location.tape { 1 } else { 0 }
+    @wear.failures_on(tape) == (old @wear).failures_on(tape) + added
+  }
+
+  @files[read.file].fail_copy(read.location, fault)
 
   // If this wears the tape out, the files that are queued on it choose their copies again.
   tape = read.location.tape
@@ -350,7 +411,7 @@ pub fn Scheduler.read_failed(edit self, read: Read, fault: Fault) {
   }
 
   @try_next_copy(read.file)
-  for request in withdrawn { @try_next_copy(request.file) }
+  @requeue(withdrawn)
 }
 
 // Returns none if there's nothing to do until something changes. The caller has to finish each
@@ -422,7 +483,14 @@ pub fn Scheduler.outcome(self, shot: ShotId) -> Outcome {
 }
 
 // In the catalog's order.
-pub fn Scheduler.worn_tapes(self) -> List<TapeId> { @wear.worn.keys().sorted() }
+pub fn Scheduler.worn_tapes(self) -> List<TapeId> {
+  claim result.is_sorted()
+  claim every tape: TapeId {
+    result.has(tape) == (@wear.limit is some(limit) and @wear.failures_on(tape) >= limit)
+  }
+
+  @wear.worn.keys().sorted()
+}
 
 pub fn Scheduler.totals(self) -> Totals {
   failed_copies = @files.map((_, progress) => progress.faults.size).sum()
@@ -568,12 +636,37 @@ fn Scheduler.request(edit self, file: FileId) {
   @try_next_copy(file)
 }
 
+// Has each of these files choose a copy again.
+fn Scheduler.requeue(edit self, requests: [Request]) {
+  proved require every request in requests { @is_withdrawn(request) }
+  proved require every i, request in requests { not requests[..i].has(request) }
+  claim are_requeued(@files, old @files, requests, @unloadable)
+
+  for at, request in requests {
+    invariant are_requeued(@files, old @files, requests, @unloadable)
+    invariant every left in requests[at..] { @is_withdrawn(left) }
+
+    @try_next_copy(request.file)
+  }
+}
+
 fn Scheduler.try_next_copy(edit self, file: FileId) {
   proved require @lacks_a_copy(file)
   claim state_of(@files, file) is :in_vault | :lost(_)
     or (state_of(@files, file) is :queued(next) and not has_failed(old @files, file, next))
   claim every other: FileId {
     other == file or identical(state_of(@files, other), state_of(old @files, other))
+  }
+
+  claim every request: Request {
+    if @dispatcher.is_queued(request) {
+      request.file == file or (old @dispatcher).is_queued(request)
+    }
+  }
+
+  // A file that's taken off a worn tape's queue is never given up for that.
+  claim if state_of(old @files, file) is :queued(at) and not @unloadable.has(at.tape) {
+    state_of(@files, file) is :queued(_)
   }
 
   loop {
@@ -587,7 +680,7 @@ fn Scheduler.try_next_copy(edit self, file: FileId) {
       :in_vault => return @close_request(file, :in_vault)
       :lost(loss) => return @close_request(file, :lost(Box.of(loss)))
       :try_copy(location) if @unloadable.get(location.tape) is some(fault) =>
-        @files[file].faults[location] = fault
+        @files[file].fail_copy(location, fault)
       :try_copy(location) => {
         @files[file].state = :queued(location)
         @dispatcher.add(Request { file, location })
