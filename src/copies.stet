@@ -52,6 +52,10 @@ pub fn choose(
 
   claim if result is :lost(_) { not has_away_copy(file, away) }
 
+  claim if result is :try_copy(chosen) and worn.has(chosen.tape) {
+    every at in file.copies { worn.has(at.tape) or away.has(at.tape) or faults.has(at) }
+  }
+
   untried = file.copies.filter(location => not faults.has(location) and not away.has(location.tape))
   if untried.min_by(at => (worn.has(at.tape), cost(at))) is some(best) { return :try_copy(best) }
   if file.copies.any(location => away.has(location.tape)) { return :in_vault }

@@ -137,6 +137,13 @@ pub type Scheduler {
     if copy_in_hand(state_of(@files, file)) is some(at) { is_untried(@job, @files, file, at) }
   }
 
+  // A read is queued for a worn tape only as its file's last resort.
+  claim every request: Request {
+    if @dispatcher.is_queued(request) and @wear.worn.has(request.location.tape) {
+      has_only_worn_copies_left(@job, @files, request.file, @wear.worn)
+    }
+  }
+
   claim every method { keeps_all_faults(@files, old @files) }
   claim every method { identical(@job, old @job) }
 
@@ -196,6 +203,17 @@ spec fn is_untried(job: Job, files: Map<FileId, Progress>, file: FileId, at: Loc
     and listed.copies.has(at)
     and not job.catalog.away.has(at.tape)
     and not has_failed(files, file, at)
+}
+
+spec fn has_only_worn_copies_left(
+  job: Job,
+  files: Map<FileId, Progress>,
+  file: FileId,
+  worn: Set<TapeId>,
+) -> Bool {
+  every at: Location {
+    if is_untried(job, files, file, at) { worn.has(at.tape) }
+  }
 }
 
 spec fn is_in_vault(job: Job, file: FileId, faults: Faults) -> Bool {
@@ -324,6 +342,11 @@ pub fn Scheduler.next_order(edit self, drive: DriveId) -> Order? {
   // An away tape is never loaded.
   claim if result is some(:swap(swap)) { not @job.catalog.away.has(swap.load) }
 
+  // A worn tape is never read while a duplicate on a sound tape could be.
+  claim if result is some(:read(read)) and @wear.worn.has(read.location.tape) {
+    has_only_worn_copies_left(@job, @files, read.file, @wear.worn)
+  }
+
   if @is_finished() { return :stop }
 
   // Chores free space for more shots, which may want this very tape. So until they're done, a drive
@@ -393,8 +416,8 @@ pub fn Scheduler.read_failed(edit self, read: Read, fault: Fault) {
   }
 
   // It counts once, against its own tape, and is a copy that hadn't failed before.
-  claim not has_failed(old @files, read.file, read.location)
   claim has_failed(@files, read.file, read.location)
+    and not has_failed(old @files, read.file, read.location)
   claim every tape: TapeId {
     added = if tape == read.location.tape { 1 } else { 0 }
     @wear.failures_on(tape) == (old @wear).failures_on(tape) + added
