@@ -621,9 +621,6 @@ fn Scheduler.find_vault_files(edit self, files: [FileId]) {
   claim keeps_all_in_vault(@files, old @files)
 
   for file in files {
-    invariant keeps_all_on_disk(@files, old @files)
-    invariant keeps_all_in_vault(@files, old @files)
-
     if @needs_away_tape(file) { @request(file) }
   }
 }
