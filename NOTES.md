@@ -24,7 +24,8 @@
 12. A waiting shot never keeps another from being delivered.
 13. A tape is called worn just when at least `--worn-after` of its copies have failed in reading in this run.
 14. Without `--worn-after`, no tape is worn, and failed reads never count against a tape's other copies.
-15. A worn tape is read only for a file whose copies on tapes that aren't worn have all failed or are away.
+15. A worn tape is read only for a file whose copies on tapes that aren't worn have all failed, are away
+    or are known not to load.
 
 ## Other rules
 - A copy fails if its tape won't load, can't be read, ends too soon or has the wrong checksum, unless
@@ -39,7 +40,8 @@
 - A tape that's busy or first denied during a run, in loading or reading, stops it as trouble with a disk
   does, even if it was wanted only to check a blocked or waiting shot's files.
 - A tape that's worn is still named as worn if it later won't load.
-- A duplicate on a tape that won't load is counted as failed before the file turns to a worn tape.
+- A copy on a tape that's already known not to load is counted as failed only once its file has no other
+  to try, even on a worn tape.
 - A worn tape stays in its drive until that drive is wanted for another.
 - Trouble with the staging disk or the output folder stops the run, and never fails a copy. The shots
   that were left are listed as unfinished, and a blocked one's list may then be incomplete.

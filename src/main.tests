@@ -909,3 +909,21 @@ test "a worn tape is loaded again if the duplicate fails too" with scenarios {
       == "delivered c1\nworn A\nworn B\n1 of 1 shot delivered, 3 tape loads, 2 failed copies\n"
   })
 }
+
+test "a worn tape's files don't turn to a tape that's known not to load" with scenarios {
+  with_archive("A: sky ren mio; B: sky ren mio", "c1: sky; c2: ren; c3: mio", () => {
+    remove_file("archive/tapes/A")
+    damage("B", "sky")
+    expect report_with("--space 3 --worn-after 1", exit_code: 1) == """
+      blocked c1
+        lost: sky
+          A at 0: the tape won't load (no such file or folder)
+          B at 0: wrong checksum
+      delivered c2
+      delivered c3
+      worn B
+      2 of 3 shots delivered, 2 tape loads, 2 failed copies
+
+      """
+  })
+}

@@ -140,7 +140,7 @@ pub type Scheduler {
   // A read is queued for a worn tape only as its file's last resort.
   claim every request: Request {
     if @dispatcher.is_queued(request) and @wear.worn.has(request.location.tape) {
-      has_only_worn_copies_left(@job, @files, request.file, @wear.worn)
+      has_only_worn_copies_left(@job, @files, request.file, @wear.worn, @unloadable)
     }
   }
 
@@ -210,9 +210,10 @@ spec fn has_only_worn_copies_left(
   files: Map<FileId, Progress>,
   file: FileId,
   worn: Set<TapeId>,
+  unloadable: Map<TapeId, Fault>,
 ) -> Bool {
   every at: Location {
-    if is_untried(job, files, file, at) { worn.has(at.tape) }
+    if is_untried(job, files, file, at) { worn.has(at.tape) or unloadable.has(at.tape) }
   }
 }
 
@@ -344,7 +345,7 @@ pub fn Scheduler.next_order(edit self, drive: DriveId) -> Order? {
 
   // A worn tape is never read while a duplicate on a sound tape could be.
   claim if result is some(:read(read)) and @wear.worn.has(read.location.tape) {
-    has_only_worn_copies_left(@job, @files, read.file, @wear.worn)
+    has_only_worn_copies_left(@job, @files, read.file, @wear.worn, @unloadable)
   }
 
   if @is_finished() { return :stop }
@@ -695,8 +696,15 @@ fn Scheduler.try_next_copy(edit self, file: FileId) {
     }
 
     listed = @job.catalog.files[file]
-    away = @job.catalog.away
-    match copies.choose(listed, @files[file].faults, away, @wear.worn, at => @cost_of(at.tape)) {
+    verdict = copies.choose(
+      listed,
+      @files[file].faults,
+      @job.catalog.away,
+      at => @wear.worn.has(at.tape) or @unloadable.has(at.tape),
+      at => @cost_of(at.tape),
+    )
+
+    match verdict {
       :in_vault => return @close_request(file, :in_vault)
       :lost(loss) => return @close_request(file, :lost(Box.of(loss)))
       :try_copy(location) if @unloadable.get(location.tape) is some(fault) =>
