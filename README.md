@@ -33,6 +33,7 @@ error, and this report to standard output:
 | `--out FOLDER` | Each shot becomes a folder here, with its own copy of any shared file |
 | `--drives N` | How many drives the library has (4) |
 | `--speedup N` | How many times faster than real hardware it runs (1000) |
+| `--worn-after N` | Set a tape aside once N of its copies have failed in reading. Without it, none is |
 
 It exits with 0 if every shot is delivered, 1 if some are blocked, and 4 if some wait and none is
 blocked. It exits with 2 if it couldn't start, and 3 if a disk failed, a tape was busy or denied during
@@ -65,6 +66,22 @@ Shelve the tapes on the `fetch` lines, take them off vault.csv and run again. Th
 tape, and the waiting shots that need any of them. Blocked shots add no tapes. A run that stops early
 names none, and lists the shots that would be waiting as unfinished.
 
+## Worn tapes
+
+With `--worn-after N`, a tape is *worn* once N of its copies have failed in reading during this run, by
+a read error, a tape that ends too soon or a wrong checksum. A load that fails doesn't count. From then
+on its files come from their duplicates, and the copies that are passed over aren't counted as failed.
+The report names each worn tape in the catalog's order, even if the run stops early:
+
+    delivered c1
+    delivered c2
+    worn A
+    2 of 2 shots delivered, 2 tape loads, 2 failed copies
+
+These lines don't change the exit code. **A worn tape is still read, and loaded again if need be, for a
+file that no sound tape on site can supply.** So wear never costs a shot, and a worn tape may end up
+with more than N failed copies.
+
 ## How sure it is
 
 **Proved**
@@ -90,6 +107,12 @@ do to a tape or a disk is only tested.
   recorded as lost. A file is recorded as in the vault only if it has an away copy and all its others
   have failed. A shot that comes to its turn with such a file on record reserves no space, and doesn't
   wait for any. That files are recorded as soon as they can be is only tested.
+- *Worn tapes.* A tape is recorded as worn just when drives have reported at least N failed reads of it
+  in this run, each of a different copy. With no N, none is. A worn tape is read only if each of the
+  file's copies on tapes that aren't worn has failed, is away or is known not to load. Setting a tape
+  aside fails no copy on a tape that loads, and each file that was queued on it is queued again.
+  Reading the option, printing the `worn` lines and lining the shots up again are only tested, as is
+  that without the option every answer is as before.
 - *Tapes to fetch.* The chosen tapes are away and have a copy of every awaited file, and none of them
   could be left out. Gathering the awaited files from the waiting shots is only tested. So are that the
   choosing always finishes, which tapes it prefers, their order and their counts.
@@ -118,9 +141,9 @@ do to a tape or a disk is only tested.
 
 **Only tested**
 - Every shot that can be restored is delivered, each of the others is listed with all that holds it
-  back, and the run ends. So a waiting shot never keeps another from being delivered. That's tried on
-  random archives, damage, away tapes and orders of events. If a shot's name is taken, the files that
-  its folder already has aren't checked on tape (see NOTES.md).
+  back, and the run ends. So a waiting shot never keeps another from being delivered, and nor does a
+  worn tape. That's tried on random archives, damage, away tapes and orders of events. If a shot's name
+  is taken, the files that its folder already has aren't checked on tape (see NOTES.md).
 - If the fetched tapes are sound, the next run delivers every shot that was waiting. A run that stops
   early names no tape to fetch.
 - The real tasks keep within the space, share the arm and read in tape order, on random archives and a
@@ -132,5 +155,6 @@ do to a tape or a disk is only tested.
 ## The code
 
 In src/, `scheduler` makes every decision, with `ledger` for space, `lineup` for the order of shots,
-`dispatcher` for the drives and `copies` for duplicates. `worker` has the tasks that carry them out,
-on the `library`, the `staging` disk and the `outbox`. `fetch` chooses the tapes to bring from the vault.
+`dispatcher` for the drives, `copies` for duplicates and `wear` for worn tapes. `worker` has the tasks
+that carry them out, on the `library`, the `staging` disk and the `outbox`. `fetch` chooses the tapes to
+bring from the vault.
