@@ -79,65 +79,65 @@ The report names each worn tape in the catalog's order, even if the run stops ea
     2 of 2 shots delivered, 2 tape loads, 2 failed copies
 
 These lines don't change the exit code. **A worn tape is still read, and loaded again if need be, for a
-file that no sound tape on site can supply.** So wear never costs a shot, and a worn tape may end up
-with more than N failed copies.
+file whose other copies have all failed, or are on tapes that are away, worn too or won't load.** So wear
+never costs a shot, and a worn tape may end up with far more than N failed copies.
 
 ## How sure it is
 
 **Proved**
 
-The proofs are about the schedule's records, and about which calls the tasks make. What those calls
-do to a tape or a disk is only tested.
+The proofs cover what the program decides, and which steps it takes as a result. For every rule below,
+the work around that is only tested: reading the options and the CSV files, what a step really does to
+a tape or a disk, and carrying the results into the report.
 
 - *Space.* A shot is begun only with the full size of each of its files reserved, and the
   reservations never exceed the space. A file is read onto the staging disk only if it has space
   reserved, and keeps that until the read fails or the file is to be removed. It's only tested that a
   drive writes no more than the file's size, that a failed read leaves nothing behind, and that a
   removal is finished before its space is used again.
-- *Shared files.* While the tasks run, a staged file is removed only if no begun shot needs it. A shot
-  stays begun until it's delivered, or is given up because one of its files is lost or in the vault. A
-  shot is recorded as delivered just when its hand-off has finished, even in a run that's stopping.
-  Emptying the disk when a run stops early is only tested.
-- *Lost files.* A file is recorded as lost only after each of its cataloged copies has failed, and a
+- *Shared files.* A staged file is removed only if no begun shot needs it, unless the run stops early. A
+  shot stays begun until it's delivered, or is given up because one of its files is lost or in the vault.
+  Emptying the disk after an early stop is only tested.
+- *Lost files.* A file is called lost only after each of its cataloged copies has failed, and a
   copy fails only if a drive found a fault in reading that copy or in loading its tape. After a
-  failed read, another copy is queued unless the file is lost or in the vault. A tape that won't load
-  isn't ordered again. That a drive reads the right bytes, and tells a fault from a full disk or a
-  Ctrl-C, is only tested.
-- *Away tapes.* An away tape is never loaded, none of its copies fails, and a file with one is never
-  recorded as lost. A file is recorded as in the vault only if it has an away copy and all its others
-  have failed. A shot that comes to its turn with such a file on record reserves no space, and doesn't
-  wait for any. That files are recorded as soon as they can be is only tested.
-- *Worn tapes.* A tape is recorded as worn just when drives have reported at least N failed reads of it
-  in this run, each of a different copy. With no N, none is. A worn tape is read only if each of the
-  file's copies on tapes that aren't worn has failed, is away or is known not to load. Setting a tape
-  aside fails no copy on a tape that loads, and each file that was queued on it is queued again.
-  Reading the option, printing the `worn` lines and lining the shots up again are only tested, as is
-  that without the option every answer is as before.
+  failed read, another copy is chosen unless the file is lost or in the vault. A tape that won't load
+  isn't tried again. It's only tested that a drive reads the right bytes, and tells a fault from a full
+  disk or a Ctrl-C. **A missing image counts as a fault, so if the archive is unmounted during a run,
+  good files can be called lost.**
+- *Away tapes.* An away tape is never loaded, none of its copies fails, and a file with a copy on it is
+  never called lost. A file is said to be in the vault only if it has an away copy and all its others
+  have failed. A shot that's known to need such a file when its turn comes takes no space, and doesn't
+  wait for any. Finding that out as early as possible is only tested.
+- *Worn tapes.* A tape is called worn just when drives have reported failed reads of at least N of its
+  copies in this run. Without `--worn-after`, none is. A file is read from a worn tape only if each of
+  its copies on tapes that aren't worn has failed, is away or is known not to load. Setting a tape aside
+  gives up no file, and the copies that are passed over don't fail. It's only tested that a drive
+  reports every failed read. **Nothing limits how often a worn tape is read or loaded. If a tape and its
+  duplicate are both worn, the worse one may get all the reads** (see REVIEWS.md).
 - *Tapes to fetch.* The chosen tapes are away and have a copy of every awaited file, and none of them
-  could be left out. Gathering the awaited files from the waiting shots is only tested. So are that the
-  choosing always finishes, which tapes it prefers, their order and their counts.
-- *Denied and busy tapes.* A load or a read that's denied or busy never ends in a fault, so no copy
-  fails for it. A run that's refused for its tapes makes no call that changes a file or a folder.
-  Which tapes have a run refused, and that a busy tape or a later denial stops it, are only tested.
-- *Whole shots.* A shot is handed off only when all its files are staged. A folder gets a shot's name,
-  or counts as already delivered, only if every file on the list is cataloged and has passed its
-  check there. The check itself, of size and SHA-256, is only tested, as is carrying each shot's
-  result to its line of the report.
-- *Drives.* No two drives are assigned the same tape. A tape enters or leaves a drive only after a
-  turn with the arm, and is reported back on the shelf only once it's unloaded. That the arm serves
-  one drive at a time is only tested.
-- *Tape order.* A drive is always sent to the nearest wanted file from where its last read began, so
-  it may back up to repeat that read. It starts another pass only when there's none, and then from the
-  first one on the tape. It isn't told to give up a tape that has reads queued. It starts another pass
-  or swaps only while the staging disk is marked as having no chores left. Keeping that mark right is
-  only tested.
+  could be left out. The rest is only tested: finding the awaited files, that a choice is always
+  reached, which tapes are preferred, their order and their counts.
+- *Denied and busy tapes.* No copy fails because its tape was denied or busy. A run that's refused for
+  its tapes changes no file or folder. It's only tested that the right runs are refused, and that a
+  tape that's busy or denied during a run stops it.
+- *Whole shots.* A shot is handed off only when all its files are staged, and counts as delivered just
+  when that has finished, even in a run that's stopping. A folder gets a shot's name, or counts as
+  already delivered, only if every file on the shot's list is cataloged and has passed a check in that
+  folder. The check itself, of size and SHA-256, is only tested.
+- *Drives.* No two drives are given the same tape. A tape enters or leaves a drive only by the arm, and
+  counts as back on the shelf only once it's unloaded. That the arm serves one drive at a time is only
+  tested.
+- *Tape order.* A drive reads the nearest wanted file at or after the place where its last read began,
+  so it may back up to repeat that read. Only when there's none does it go back, to the first wanted file
+  on the tape. It keeps its tape while any file is waiting to be read from it. It's only tested that it
+  lets the staging disk finish handing off and removing files before it goes back or swaps tapes.
 
 **Checked on every run**
 - Each copy's SHA-256 is checked as it's read. A shot is read back and checked again, and synced,
   before its folder gets the shot's name.
-- A task reports only a read, a load or a hand-off that it was given, and reports a hand-off before it
-  asks for another chore. A shot that's begun isn't begun again. The proofs rely on these checks,
-  which would end the run.
+- A read, a failed load or a hand-off is recorded only if it was ordered. A hand-off is recorded before
+  the staging disk's next job is chosen, and a shot that's begun isn't begun again. The proofs rely on
+  these checks, and the run would end if one failed.
 
 **Only tested**
 - Every shot that can be restored is delivered, each of the others is listed with all that holds it
@@ -148,9 +148,9 @@ do to a tape or a disk is only tested.
   early names no tape to fetch.
 - The real tasks keep within the space, share the arm and read in tape order, on random archives and a
   simulated disk.
-- Swaps are few. The order of shots is a heuristic, and doesn't promise the fewest.
+- Swaps are few, even once a worn tape's shots turn to its duplicates. The order of shots is a heuristic,
+  and doesn't promise the fewest.
 - A kill, a power cut or a failing disk leaves no shot half delivered, and the next run finishes.
-- Reading the CSV files, and writing the report.
 
 ## The code
 
