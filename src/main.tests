@@ -927,3 +927,35 @@ test "a worn tape's files don't turn to a tape that's known not to load" with sc
       """
   })
 }
+
+test "a spreadsheet's empty rows are skipped in all three files" with scenarios {
+  with_archive("A: sky ren", "", () => {
+    listed = sketch.catalog_of("A: sky ren; V: mio").replace("\nren", "\n,,,,\nren")
+    write_file("archive/catalog.csv", "{listed},,,,\n")
+    write_file("shots.csv", "shot,file\r\nc1,sky\r\n,\r\nc2,ren\r\nc3,mio\r\n,\r\n,\r\n")
+    write_file("archive/vault.csv", "tape,box\n,\nV,12\n")
+    expect waiting_report(space: 100) == """
+      delivered c1
+      delivered c2
+      waiting c3
+        in the vault: mio
+          V at 0: away
+      fetch V: 1 file for 1 shot
+      2 of 3 shots delivered, 1 waiting, 1 tape load, 0 failed copies
+
+      """
+  })
+}
+
+test "a row with anything in it is still judged, under its true line number" with scenarios {
+  with_archive("A: sky ren", "", () => {
+    (list, line) =
+      each(("shot,file\nc1,sky\n,\n,\n,ren\n", 5), ("shot,file,note\n,,\nc1,sky,\n,,retake\n", 4))
+
+    write_file("shots.csv", list)
+    result = run_command("{command} --space 100")
+    expect result.exit_code == 2 and result.stdout == ""
+    expect result.stderr
+      == "recall: shots.csv: shot: must be a name with no slash or leading dot, on line {line}\n"
+  })
+}
