@@ -85,6 +85,8 @@
 - Shots are reported in the shot list's order. A repeated row counts once, and other columns are
   ignored. Any mistake in any CSV file stops the run before it begins, including copies of a file
   that differ in size or checksum.
+- A row after the header whose cells are all empty is skipped, even if it has more or fewer cells than
+  the header. A cell with only a space isn't empty. Skipped rows count toward a message's line number.
 - Names are compared exactly, and can't have control characters. A shot's or a tape's can't have a
   slash or start with a dot, and a file's path can't leave its shot's folder.
 - At `--speedup 1`, the arm takes 10 s a trip and threading 15 s. Tape winds at 10 GB/s and reads at

@@ -22,9 +22,11 @@ pub type Name = Text
 pub type FilePath = Text
   where it.split('/').all(is_one_name), "must be a relative path such as bg/forest.tga"
 
-// Passes each row to `accept`, and adds the line's number to any mistake that it finds.
+// Passes each row that isn't empty to `accept`, and adds the line's number to any mistake that it
+// finds.
 pub fn each_row<Row: csv.Csv + Owned>(text: Str, accept: fn(Row) fails Mistake) fails Mistake {
-  var reader = csv.named_reader(text, ',') catch e { fail Mistake { message: "{e}" } }
+  cleared = with_empty_rows_blank(text)
+  var reader = csv.named_reader(cleared else text, ',') catch e { fail Mistake { message: "{e}" } }
   for column in csv.column_names<Row>() {
     if not reader.names.has(column) {
       fail Mistake { message: "line 1: there's no column called {column}" }
@@ -35,4 +37,21 @@ pub fn each_row<Row: csv.Csv + Owned>(text: Str, accept: fn(Row) fails Mistake) 
     row = reader.decode<Row>() catch e { fail Mistake { message: "{e}" } }
     accept(row) catch e { fail Mistake { message: "line {reader.line}: {e.message}" } }
   }
+}
+
+// The text with a blank line for each row after the header whose cells are all empty, or none if it
+// has no such row. A named reader skips a blank line, but can't get past a row of the wrong width.
+fn with_empty_rows_blank(text: Str) -> Text? {
+  var reader = csv.reader(text, ','), is_header = true, empty_lines = List<Size>()
+
+  // Anything that isn't CSV is left for the named reader to report.
+  while reader.next() catch _ { false } {
+    if not is_header and reader.row.all(cell => cell.is_empty()) { empty_lines.push(reader.line) }
+    is_header = false
+  }
+
+  if empty_lines.is_empty() { return none }
+  var lines = text.split('\n').list()
+  for line in empty_lines { lines[line - 1] = "" }
+  lines.join("\n")
 }
