@@ -959,3 +959,44 @@ test "a row with anything in it is still judged, under its true line number" wit
       == "recall: shots.csv: shot: must be a name with no slash or leading dot, on line {line}\n"
   })
 }
+
+fn set_mode(path: Path, mode: Int) {
+  main_host().run_function(() => file_details.chmod(path, mode) catch e { panic("{e}") })
+}
+
+test "a shot that can't be read is blocked and left alone, and the others are restored"
+    with scenarios {
+  with_archive("A: f1 f2 f3", "c1: f1; c2: f2; c3: f3", () => {
+    write_file("out/c1/f1", "f1")
+    private: Path = if each(true, false) { "out/c1" } else { "out/c1/f1" }
+    set_mode(private, 0o000)
+    expect blocked_report(space: 100) == """
+      blocked c1
+        name taken: the output folder has something else by this name
+      delivered c2
+      delivered c3
+      2 of 3 shots delivered, 1 tape load, 0 failed copies
+
+      """
+
+    set_mode(private, 0o700)
+    expect report_with("--space 100") == """
+      already delivered c1
+      already delivered c2
+      already delivered c3
+      3 of 3 shots delivered, 0 tape loads, 0 failed copies
+
+      """
+  })
+}
+
+test "an output folder that's denied still has the run refused" with scenarios {
+  with_archive("A: f1 f2", "c1: f1; c2: f2", () => {
+    write_file("out/c1/f1", "f1")
+    set_mode("out", each(0o000, 0o600))
+    result = run_command("{command} --space 100")
+    expect result.exit_code == 2
+      and result.stdout == ""
+      and result.stderr.ends_with(": access is denied\n")
+  })
+}
