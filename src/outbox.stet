@@ -30,6 +30,9 @@ pub fn Outbox.look_for(self, shot: Shot, catalog: Catalog) -> Found {
     Outbox.has_whole_shot(name: shot.name, shot: shot) returned true
   }
 
+  // A shot that's kept private never stops the others.
+  claim if fails io.Error(e) { e.reason is not :denied }
+
   if not @folder.exists(shot.name) { return :nothing }
   if @has_whole_shot(shot.name, shot, catalog) { return :the_shot }
   :something_else(shot.files.filter(file => @is_missing(shot.name, catalog.files[file])))

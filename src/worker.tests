@@ -84,6 +84,33 @@ test "whatever the outbox holds, a shot is listed with each lost file that it la
   }
 }
 
+test "whatever is denied inside the outbox, only its own shot is held back" (seed: u32) {
+  var rng = random.new(seed)
+  (tapes, shots) =
+    ("A: bg/sky bg/sea a; B: b c", "c1: bg/sky a; c2: b bg/sea; c3: c bg/sky bg/sea; c4: a")
+  for (label, files) in lists_of(tapes) { Fs.write_file("tapes/{label}", files.join("")) }
+
+  var expected = List<Outcome>(), denied = List<Text>()
+  for (shot, files) in lists_of(shots) {
+    state = rng.below(3)
+    expected.push([Outcome.delivered, :delivered_earlier, :blocked([:name_taken])][state])
+    if state == 0 { continue }
+    for file in files { Fs.write_file("out/{shot}/{file}", file) }
+
+    // It may be one of the shot's files, or any folder on the way to it.
+    names = "{shot}/{files[rng.below(files.size)]}".split('/').map(name => "{name}")
+    if state == 2 {
+      denied.push("out/{names[..1 + rng.below(names.size)].join("/")}")
+    }
+  }
+
+  earlier = copy Fs.files
+  Fs.denied = denied
+  summary = worker_for(tapes, shots, speedup: 1).run(20, 1 + rng.below(2))
+  expect summary.trouble is none and summary.outcomes == expected
+  expect earlier.all((path, bytes) => Fs.files.get(path) == bytes)
+}
+
 fn has_good_copy_on_site(job: Job, id: FileId) -> Bool {
   file = job.catalog.files[id]
   file.copies.any(at => {
