@@ -77,6 +77,9 @@
   its files there are right, whatever else is beside them, and is otherwise blocked. Then only the
   files that its folder lacks are read for it, and not a retouched file's original. If that's found
   lost for another shot, it's listed under both.
+- A shot's name is taken too if access to its folder or one of its files is denied. A file that can't even
+  be seen there is checked on tape, as one that the folder lacks. Any other error in checking a shot, or
+  an output folder that's denied, stops the run before it begins.
 - The worker keeps to `.recall-staging` on the staging disk, and puts a shot together in
   `.recall-partial` in the output folder. It empties both at the start. A second run on the same
   staging folder or output folder is refused, and so is a `.recall-staging` that's a link.

@@ -12,7 +12,7 @@ const partial = ".recall-partial"
 pub type Outbox { folder: io.Folder, _lock: io.Lock }
 
 // What's under a shot's name before a run begins. A file that's there with other bytes isn't
-// missing, since someone may have retouched it.
+// missing, since someone may have retouched it. A shot that can't be checked is something else.
 pub type Found = nothing | the_shot | something_else(missing: List<FileId>)
 
 // Fails with :busy if another run is delivering here.
@@ -33,8 +33,12 @@ pub fn Outbox.look_for(self, shot: Shot, catalog: Catalog) -> Found {
   // A shot that's kept private never stops the others.
   claim if fails io.Error(e) { e.reason is not :denied }
 
-  if not @folder.exists(shot.name) { return :nothing }
-  if @has_whole_shot(shot.name, shot, catalog) { return :the_shot }
+  // `open` has already looked up a name in the output folder, so a denial here is the shot's own.
+  {
+    if not @folder.exists(shot.name) { return :nothing }
+    if @has_whole_shot(shot.name, shot, catalog) { return :the_shot }
+  } catch io.Error { reason: :denied, .. } {}
+
   :something_else(shot.files.filter(file => @is_missing(shot.name, catalog.files[file])))
 }
 

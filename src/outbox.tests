@@ -78,10 +78,16 @@ test "a file behind a link or in a closed folder is missing, and doesn't stop th
   expect Outbox.open("out").look_for(shots[0], catalog) == :something_else([sky_id])
 }
 
-test "a delivered file that can't be read is trouble, and not something else" {
+test "a delivered file that's denied is something else, but any other error is trouble" {
   deliver_with("cel")
+  Disk.read_at_yielding.answer_next(:failed(:denied))
+  expect found() == :something_else([])
+
+  Disk.read_at_yielding.answer_next(:failed(:other))
+  expect found() fails io.Error { reason: :other, .. }
+
   Fs.denied = ["out/c1/cel"]
-  expect found() fails io.Error { reason: :denied, .. }
+  expect found() == :something_else([cel_id])
 }
 
 test "a shot that's found after a kill still exists after a power cut" {
