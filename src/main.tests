@@ -1000,3 +1000,24 @@ test "an output folder that's denied still has the run refused" with scenarios {
       and result.stderr.ends_with(": access is denied\n")
   })
 }
+
+fn move(from: Path, to: Path) {
+  main_host().run_function(() => io.rename(from, to) catch e { panic("{e}") })
+}
+
+test "a tape that goes away during a run stops it, and the next run finishes" with scenarios {
+  with_archive("A: a; B: b", "c1: a; c2: b", () => {
+    process = scenarios.start_command("{command} --space 1K --speedup 1 --drives 1")
+    expect process.wait_for_exit(30s) is none
+    gone: Path = if each(true, false) { "archive/tapes/B" } else { "archive/tapes" }
+    move(gone, "elsewhere")
+    expect process.wait_for_exit(1m) == 3
+    expect process.stderr().ends_with("recall: archive/tapes/B: no such file or folder\n")
+    expect process.stdout()
+      == "delivered c1\nunfinished c2\n1 of 2 shots delivered, 2 tape loads, 0 failed copies\n"
+
+    move("elsewhere", gone)
+    expect report_with("--space 1K")
+      == "already delivered c1\ndelivered c2\n2 of 2 shots delivered, 1 tape load, 0 failed copies\n"
+  })
+}
