@@ -1021,3 +1021,54 @@ test "a tape that goes away during a run stops it, and the next run finishes" wi
       == "already delivered c1\ndelivered c2\n2 of 2 shots delivered, 1 tape load, 0 failed copies\n"
   })
 }
+
+test "whenever and however tapes go away, only those missing from the start fail" (seed: u32)
+    with scenarios {
+  var rng = random.new(seed)
+  (tapes, shots) = (sketch.random_sketch(edit rng, 6, 4), sketch.random_sketch(edit rng, 6, 2))
+  options = "{command} --space 10 --speedup 1 --drives {1 + rng.below(3)}"
+  with_archive(tapes, shots, () => {
+    remove_file("archive/tapes/n0")
+    process = scenarios.start_command(options)
+    _ = process.wait_for_exit((1 + rng.below(90)) * 1s)
+
+    // An image or the whole shelf is taken, and something that's no use may be left in its place.
+    gone: Path = if rng.below(3) == 0 {
+      "archive/tapes"
+    } else {
+      "archive/tapes/n{1 + rng.below(5)}"
+    }
+
+    move(gone, "elsewhere")
+    main_host().run_function(() => {
+      match rng.below(3) {
+        0 => io.make_folders(gone)
+        1 => file_details.make_symlink("nothing", gone)
+        else => {}
+      } catch e {
+        panic("{e}")
+      }
+    })
+
+    if process.wait_for_exit(1h) == 3 {
+      expect process.stderr().lines().last() is some(line)
+        and line.starts_with("recall: {gone.display()}")
+    } else {
+      expect named_in(process.stdout(), "unfinished").is_empty()
+    }
+
+    failures = process.stdout().lines().filter(line => line.starts_with("    "))
+    expect failures.all(line => line.starts_with("    n0 at "))
+    expect process.stderr()
+      .lines()
+      .all(line => not line.contains("won't load") or line.contains(": n0: "))
+
+    main_host().run_function(() => io.remove(gone) catch e { panic("{e}") })
+    move("elsewhere", gone)
+    _ = run_command(options)
+    readable = sketch.lists_of(tapes)[1..].flat_map(((_, files)) => files)
+    for (shot, files) in sketch.lists_of(shots) {
+      expect files_in("out/{shot}").is_empty() == files.any(file => not readable.has(file))
+    }
+  })
+}
