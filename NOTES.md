@@ -26,11 +26,15 @@
 14. Without `--worn-after`, no tape is worn, and failed reads never count against a tape's other copies.
 15. A worn tape is read only for a file whose copies on tapes that aren't worn have all failed, are away
     or are known not to load.
+16. A tape that goes away between the run's start and its loading never fails a copy for that.
 
 ## Other rules
 - A copy fails if its tape won't load, can't be read, ends too soon or has the wrong checksum, unless
-  the tape was denied or busy. Neither a failed copy nor a tape that won't load is tried again until
-  the next run.
+  the tape was denied or busy, or has gone away. Neither a failed copy nor a tape that won't load is tried
+  again until the next run.
+- A tape has gone away if its image can't be opened at loading, for any reason, or is now a folder, unless
+  it was already missing or no use when the run began. An image that was only busy then counts as there.
+  One that was missing then and has turned up is read, but fails its copies if it goes missing again.
 - A tape is denied if the user may not read its image, or the image is a link that leads out of tapes/,
   whether or not anything is at its end. That includes one that leaves and comes back, as `../tapes/X`
   does. A link that stays inside tapes/ works.
@@ -38,7 +42,8 @@
   shot is already delivered. It loads no tape, and names each such tape once, in the catalog's order.
   If tapes/ itself is denied, that's named first. No other denied tape stops a run.
 - A tape that's busy or first denied during a run, in loading or reading, stops it as trouble with a disk
-  does, even if it was wanted only to check a blocked or waiting shot's files.
+  does, and so does one that has gone away. That holds even if a duplicate would do, or it was wanted only
+  to check a blocked or waiting shot's files.
 - A tape that's worn is still named as worn if it later won't load.
 - A copy on a tape that's already known not to load is counted as failed only once its file has no other
   to try, even on a worn tape.

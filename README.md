@@ -36,9 +36,15 @@ error, and this report to standard output:
 | `--worn-after N` | Set a tape aside once N of its copies have failed in reading. Without it, none is |
 
 It exits with 0 if every shot is delivered, 1 if some are blocked, and 4 if some wait and none is
-blocked. It exits with 2 if it couldn't start, and 3 if a disk failed, a tape was busy or denied during
-the run or the report couldn't be written. After that, a Ctrl-C or a crash, run it again: shots that
-are already delivered are checked and skipped.
+blocked. It exits with 2 if it couldn't start, and 3 if a disk failed, a tape was busy, denied or went
+away during the run, or the report couldn't be written. After that, a Ctrl-C or a crash, run it again:
+shots that are already delivered are checked and skipped. One that you may not read is left alone, and
+blocked with `name taken`.
+
+A tape has gone away if its image could be opened when the run began, but can't be at loading. The run
+names it and stops, and none of its copies fails. An image that was missing from the start does fail its
+copies, and so does a read error. **A network mount that drops while a tape is in a drive can look like a
+read error, and have good files called lost.** If many are lost that way, check the mount and run again.
 
 A tape is denied if you may not read its image, or the image is a link that leads out of tapes/. If
 denied tapes that aren't away have a copy of any listed file, the run doesn't start, and names them all:
@@ -102,8 +108,7 @@ a tape or a disk, and carrying the results into the report.
   copy fails only if a drive found a fault in reading that copy or in loading its tape. After a
   failed read, another copy is chosen unless the file is lost or in the vault. A tape that won't load
   isn't tried again. It's only tested that a drive reads the right bytes, and tells a fault from a full
-  disk or a Ctrl-C. **A missing image counts as a fault, so if the archive is unmounted during a run,
-  good files can be called lost.**
+  disk or a Ctrl-C.
 - *Away tapes.* An away tape is never loaded, none of its copies fails, and a file with a copy on it is
   never called lost. A file is said to be in the vault only if it has an away copy and all its others
   have failed. A shot that's known to need such a file when its turn comes takes no space, and doesn't
@@ -117,9 +122,10 @@ a tape or a disk, and carrying the results into the report.
 - *Tapes to fetch.* The chosen tapes are away and have a copy of every awaited file, and none of them
   could be left out. The rest is only tested: finding the awaited files, that a choice is always
   reached, which tapes are preferred, their order and their counts.
-- *Denied and busy tapes.* No copy fails because its tape was denied or busy. A run that's refused for
-  its tapes changes no file or folder. It's only tested that the right runs are refused, and that a
-  tape that's busy or denied during a run stops it.
+- *Denied, busy and vanished tapes.* No copy fails because its tape was denied or busy, and a failed load
+  fails copies only if the tape was noted as bad when the run began. A run that's refused for its tapes
+  changes no file or folder. It's only tested that the right tapes are noted, that the right runs are
+  refused, and that a tape that's busy, denied or gone during a run stops it.
 - *Whole shots.* A shot is handed off only when all its files are staged, and counts as delivered just
   when that has finished, even in a run that's stopping. A folder gets a shot's name, or counts as
   already delivered, only if every file on the shot's list is cataloged and has passed a check in that

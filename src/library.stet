@@ -24,6 +24,15 @@ pub data Interrupted {}
 pub data Library {
   shelf: Path,  // the folder of tape images
   speedup: Speedup,
+  // The tapes whose images were no use when the run began. Any other that won't load has gone away.
+  bad_from_start: Frozen<Set<Text>>,
+}
+
+// Notes which of these tapes are missing or can't be opened, without loading any.
+pub fn Library.new(take shelf: Path, speedup: Speedup, labels: [Text]) -> Library {
+  library = Library { shelf, speedup, bad_from_start: Frozen.of(Set<Text>()) }
+  bad = labels.filter(label => is_bad_image(library.image_of(label)))
+  Library { ..library, bad_from_start: Frozen.of(Set.of(bad)) }
 }
 
 // A link at this path is followed only if it stays on the shelf. Any other is denied.
@@ -54,12 +63,18 @@ pub fn Drive.load(edit self, label: Str) fails Fault | Interrupted | io.Error {
     every io.open failed e { e.reason is not :denied | :busy }
   }
 
-  claim never uses files except [io.open]
+  // Nor is one that has gone away since the run began.
+  claim if fails Fault { @library.bad_from_start.has(label) }
+
+  claim never uses files except [io.open, io.File.stat]
 
   @use_arm()
   @spend(threading)
-  @image = io.open(@library.image_of(label)) catch e {
+  path = @library.image_of(label)
+  was_there = not @library.bad_from_start.has(label)
+  @image = (if was_there { open_image(path) } else { io.open(path) }) catch e {
     @use_arm()  // The tape goes back.
+    if was_there { fail e }
     fail Fault.unloadable(blame_tape(e))
   }
 }
@@ -133,6 +148,22 @@ fn Drive.spend(edit self, time: Duration) fails Interrupted {
   if @owed / @library.speedup >= 1ms { _ = tasks.sleep(replace(edit @owed, 0s) / @library.speedup) }
 
   if not tasks.yield_now() { fail Interrupted {} }
+}
+
+// A folder would open too, and only fail once it's read.
+fn open_image(path: Path) -> io.File {
+  image = io.open(path)
+  if image.stat().kind is :folder { fail image.error(:is_folder) }
+  image
+}
+
+fn is_bad_image(path: Path) -> Bool {
+  _ = open_image(path) catch e {
+    _ = blame_tape(e) catch _ { return false }
+    return true
+  }
+
+  false
 }
 
 // Says what's wrong with a tape, or fails if the error says nothing about what's on it.

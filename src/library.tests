@@ -1,5 +1,5 @@
 import sim
-import system { FakeDisk }
+import system { FakeDisk, FsError }
 
 fn shelf() -> FakeDisk {
   var disk = FakeDisk.new()
@@ -9,7 +9,9 @@ fn shelf() -> FakeDisk {
 
 with Arm = new_arm(), Fs, Disk, FileInfo, FileControl = shelf()
 
-fn new_drive() -> Drive { Drive(Library { shelf: "tapes", speedup: 1 }) }
+fn new_drive() -> Drive {
+  Drive(Library("tapes", speedup: 1, labels: ["A", "B", "C", "X", "Y", "Z"]))
+}
 
 fn read_from(label: Str, offset: Size, contents: [u8] = "sky") -> List<u8> {
   file = File { path: "sky", size: contents.size, sha256: sha256.sha256(contents), copies: [] }
@@ -25,6 +27,20 @@ test "a copy is read and checked" {
   expect read_from("A", 5) fails Fault.wrong_checksum
   expect read_from("A", each(6, 1 << 56)) fails Fault.cut_short
   expect read_from("Z", 2) fails Fault.unloadable("no such file or folder")
+}
+
+test "a tape that was busy when the run began isn't taken for one that was missing" {
+  Disk.open.answer_next(:failed(each(FsError.busy, FsError.too_many)))
+  var drive = new_drive()
+  io.remove("tapes/A")
+  expect drive.load("A") fails io.Error { reason: :missing, .. }
+}
+
+test "a tape that was missing when the run began is read if it has turned up" {
+  var drive = new_drive()
+  Fs.write_file("tapes/Z", "sky")
+  drive.load("Z")
+  expect drive.image is not none
 }
 
 test "a file of several blocks is read whole" {

@@ -127,7 +127,13 @@ fn read_job(options: Options) -> Job {
 
 fn prepare(options: Options) -> Worker {
   chosen = read_job(options)
-  library = Library { shelf: "{options.archive.path()}/tapes", speedup: options.speedup }
+  library = Library(
+    "{options.archive.path()}/tapes",
+    options.speedup,
+    labels_on_site(chosen.catalog, chosen.tapes()),
+  )
+
+  // This comes second, so that an archive that's unmounted meanwhile doesn't look lost.
   check_tapes(chosen, library)
 
   (staging, outbox) = (
@@ -165,9 +171,11 @@ fn check_tapes(chosen: Job, library: Library) {
 }
 
 fn images_on_site(archive: Catalog, library: Library, tapes: [TapeId]) -> List<Path> {
-  tapes
-    .filter(tape => not archive.away.has(tape))
-    .map(tape => library.image_of(archive.tapes[tape]))
+  labels_on_site(archive, tapes).map(label => library.image_of(label))
+}
+
+fn labels_on_site(archive: Catalog, tapes: [TapeId]) -> List<Text> {
+  tapes.filter(tape => not archive.away.has(tape)).map(tape => archive.tapes[tape])
 }
 
 // Any other error is left for whoever comes to use the file.

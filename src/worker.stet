@@ -39,8 +39,8 @@ pub data Worker {
   outbox: Outbox,
 }
 
-// Works until every shot is delivered, waiting or blocked, or until a disk fails, a tape is denied
-// or busy, or the task is canceled.
+// Works until every shot is delivered, waiting or blocked, or until a disk fails, a tape is denied,
+// busy or gone, or the task is canceled.
 pub fn Worker.run(self, space: Size, drives: Int, worn_after: WornAfter? = none) -> Summary {
   claim before Scheduler.new(_, _, given, _, limit) { given == space and limit == worn_after }
   claim any Scheduler.worn_tapes(_) returned worn { result.worn == worn }

@@ -25,10 +25,11 @@ fn write_tapes(edit rng: random.Rng, tapes: Str) -> Set<Text> {
 fn worker_for(tapes: Str, shots: Str, speedup: Int, away: Str = "") -> Worker {
   job = job_of(tapes, shots, away)
   outbox = Outbox.open("out")
+  missing = job.catalog.tapes.filter(label => not Fs.files.has("tapes/{label}"))
   Worker {
     found: SideTable.filled_by(job.shots, shot => outbox.look_for(shot, job.catalog)),
     job: Frozen.of(job),
-    library: Library { shelf: "tapes", speedup },
+    library: Library { shelf: "tapes", speedup, bad_from_start: Frozen.of(Set.of(missing)) },
     staging: Staging.open("disk"),
     outbox,
   }
