@@ -1072,3 +1072,47 @@ test "whenever and however tapes go away, only those missing from the start fail
     }
   })
 }
+
+test "of two worn tapes, the one with twice the other's failed reads is set aside" with scenarios {
+  tapes = "A: fog oak sky ren mio sea; B: sky ren mio sea inn cat sun"
+  with_archive(tapes, "c1: fog oak; c2: sky ren mio sea inn cat sun", () => {
+    for file in ["fog", "oak", "ren", "mio", "sea"] { damage("A", file) }
+    damage("B", "sky")
+    expect report_with("--space 100 --worn-after 1", exit_code: 1) == """
+      blocked c1
+        lost: fog
+          A at 0: wrong checksum
+        lost: oak
+          A at 3: wrong checksum
+      delivered c2
+      worn A
+      worn B
+      1 of 2 shots delivered, 3 tape loads, 3 failed copies
+
+      """
+  })
+}
+
+test "a worn tape is read even if a duplicate is away, or the shot can't be delivered"
+    with scenarios {
+  with_archive("A: sky ren mio; V: sky ren mio", "c1: sky; c2: ren; c3: mio rain", () => {
+    for file in ["sky", "mio"] { damage("A", file) }
+    send_away("V")
+    expect report_with("--space 100 --worn-after 1", exit_code: 1) == """
+      waiting c1
+        in the vault: sky
+          A at 0: wrong checksum
+          V at 0: away
+      delivered c2
+      blocked c3
+        not cataloged: rain
+        in the vault: mio
+          A at 6: wrong checksum
+          V at 6: away
+      worn A
+      fetch V: 1 file for 1 shot
+      1 of 3 shots delivered, 1 waiting, 1 tape load, 2 failed copies
+
+      """
+  })
+}

@@ -390,6 +390,40 @@ test "once a tape is worn, its shots are lined up again by their duplicates" {
   expect loads_with_first_worn(tapes, shots) == ["All", "A", "B"]
 }
 
+// The names of this many files, each of four bytes.
+fn numbered(count: Size) -> List<Text> { List.filled_by(count, n => "f{n.zero_pad(3)}") }
+
+// Each of 600 shots has one file. Tape A has all but the last, and B has them all.
+fn played_on_two_tapes(space: Size, drives: Size, is_bad: fn(TapeId, Size) -> Bool) -> Referee {
+  files = numbered(600)
+  tapes = "A: {files[..599].join(" ")}; B: {files.join(" ")}"
+  job = job_of(tapes, files.map(file => "{file}: {file}").join(";"))
+  var referee = Referee(job, space, drives, worn_after: 2)
+  for location in job.catalog.files.flat_map(file => file.copies) {
+    if is_bad(location.tape, location.offset / 4) { _ = referee.bad_copies.add(location) }
+  }
+
+  var rng = random.new(1)
+  referee.play(players => rng.below(players))
+  referee
+}
+
+test "the reads don't stay on a shedding tape when its duplicate is slightly worn" {
+  (space, drives) = each((40, 4), (2400, 4), (40, 1), (2400, 1))
+  referee = played_on_two_tapes(space, drives, (tape, n) => if tape == TapeId(0) {
+    n % 2 == 0
+  } else {
+    n is 11 | 13
+  })
+
+  expect referee.failed_copies.size <= 10
+}
+
+test "two equally bad tapes aren't swapped at every failure" {
+  referee = played_on_two_tapes(2400, 1, (tape, n) => n % 3 == Int(tape))
+  expect referee.failed_copies.size > 150 and referee.loads.size <= 10
+}
+
 test "with room for everything, each tape is loaded once and read in one pass" {
   referee = played("A: a1 a2 a3; B: b1 b2", "x: b2 a3; y: a2 b1; z: b2 a1", space: 99, drives: 1)
   expect referee.loads == ["A", "B"]
