@@ -348,6 +348,15 @@ pub fn Scheduler.next_order(edit self, drive: DriveId) -> Order? {
     has_only_worn_copies_left(@job, @files, read.file, @wear.worn, @unloadable)
   }
 
+  // Nor is it read while a tape with at most half its failed reads could be.
+  claim if result is some(:read(read)) and @wear.worn.has(read.location.tape) {
+    every at: Location {
+      if is_untried(@job, @files, read.file, at) and not @unloadable.has(at.tape) {
+        2 * @wear.failures_on(at.tape) > @wear.failures_on(read.location.tape)
+      }
+    }
+  }
+
   if @is_finished() { return :stop }
 
   // Chores free space for more shots, which may want this very tape. So until they're done, a drive

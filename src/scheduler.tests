@@ -66,7 +66,13 @@ fn Referee.begin_order(edit self, drive: Size, order: Order) {
 fn Referee.begin_read(edit self, drive: Size, read: Read) {
   expect @loaded[drive] == read.location.tape
   expect @job.catalog.files[read.file].copies.has(read.location)
-  if @is_worn(read.location.tape) { expect not @has_sound_copy_left(read.file) }
+  if @is_worn(read.location.tape) {
+    failures = @failures_on(read.location.tape)
+    for tape in @suppliers_of(read.file) {
+      expect @is_worn(tape) and 2 * @failures_on(tape) > failures
+    }
+  }
+
   if read.is_kept { expect @on_disk.add(read.file) }
   expect @on_disk.keys().sum(file => @job.catalog.files[file].size) <= @space
 
@@ -266,15 +272,17 @@ fn Referee.check_outcome(self, shot: ShotId) {
 
 fn Referee.is_away(self, at: Location) -> Bool { @job.catalog.away.has(at.tape) }
 
+fn Referee.failures_on(self, tape: TapeId) -> Size { @failed_copies.count(at => at.tape == tape) }
+
 fn Referee.is_worn(self, tape: TapeId) -> Bool {
-  @worn_after is some(limit) and @failed_copies.count(at => at.tape == tape) >= limit
+  @worn_after is some(limit) and @failures_on(tape) >= limit
 }
 
-// Whether the file has a copy that's worth trying, on a tape that isn't worn.
-fn Referee.has_sound_copy_left(self, file: FileId) -> Bool {
-  @job.catalog.files[file].copies.any(at => {
-    not (@is_worn(at.tape) or @is_away(at) or @failed_tapes.has(at.tape) or @failed_copies.has(at))
-  })
+// The tapes on which the file has a copy that's worth trying.
+fn Referee.suppliers_of(self, file: FileId) -> List<TapeId> {
+  @job.catalog.files[file].copies
+    .filter(at => not (@is_away(at) or @failed_tapes.has(at.tape) or @failed_copies.has(at)))
+    .map(at => at.tape)
 }
 
 fn played(tapes: Str, shots: Str, space: Size, drives: Size, away: Str = "") -> Referee {
@@ -406,6 +414,20 @@ fn played_on_two_tapes(space: Size, drives: Size, is_bad: fn(TapeId, Size) -> Bo
   var rng = random.new(1)
   referee.play(players => rng.below(players))
   referee
+}
+
+test "the rules hold for long tapes that shed at different rates" (seed: u32) {
+  var rng = random.new(seed)
+  files = numbered(40)
+  tapes = ["A", "B", "C"].map(label => "{label}: {files.filter(_ => rng.below(5) > 0).join(" ")}")
+  job = job_of(tapes.join(";"), files.map(file => "{file}: {file}").join(";"))
+  var referee = Referee(job, 4 + rng.below(160), 1 + rng.below(3), worn_after: 1 + rng.below(3))
+  tenths_bad = List.filled_by(3, _ => rng.below(9))
+  for location in job.catalog.files.flat_map(file => file.copies) {
+    if rng.below(10) < tenths_bad[Int(location.tape)] { _ = referee.bad_copies.add(location) }
+  }
+
+  referee.play(players => rng.below(players))
 }
 
 test "the reads don't stay on a shedding tape when its duplicate is slightly worn" {
