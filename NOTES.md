@@ -1,11 +1,7 @@
 # Notes
 
 ## Open questions
-- Should a worn tape be read for a file that has no other copy left to try? It is, even if it has to be
-  loaded again, and even just to check a blocked or waiting shot's file. The ticket sets it aside, but then
-  the file would be called lost with a copy untried, or its shot left out, against rules 3 and 5.
-- Should such a file wait instead, if it has a duplicate that's away? It doesn't: the worn tape is read,
-  since a file is in the vault only once its other copies have failed, and rule 5 has the shot delivered.
+None.
 
 ## Rules that must always hold
 1. A shot is begun only when space is reserved for all its missing files, so the staging disk never
@@ -27,6 +23,7 @@
 15. A worn tape is read only for a file whose copies on tapes that aren't worn have all failed, are away
     or are known not to load.
 16. A tape that goes away between the run's start and its loading never fails a copy for that.
+17. A worn tape is never read for a file that a tape with at most half its failed reads could still supply.
 
 ## Other rules
 - A copy fails if its tape won't load, can't be read, ends too soon or has the wrong checksum, unless
@@ -47,6 +44,9 @@
 - A tape that's worn is still named as worn if it later won't load.
 - A copy on a tape that's already known not to load is counted as failed only once its file has no other
   to try, even on a worn tape.
+- Worn tapes are compared by level: `--worn-after`, twice that, four times that and so on, whichever a tape's
+  failed reads last reached. A file comes from the lowest level that has it, and within a level from a tape
+  that needs no swap. So a tape may be set aside for one with only slightly fewer failures.
 - A worn tape stays in its drive until that drive is wanted for another.
 - Trouble with the staging disk or the output folder stops the run, and never fails a copy. The shots
   that were left are listed as unfinished, and a blocked one's list may then be incomplete.

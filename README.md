@@ -84,9 +84,12 @@ The report names each worn tape in the catalog's order, even if the run stops ea
     worn A
     2 of 2 shots delivered, 2 tape loads, 2 failed copies
 
-These lines don't change the exit code. **A worn tape is still read, and loaded again if need be, for a
-file whose other copies have all failed, or are on tapes that are away, worn too or won't load.** So wear
-never costs a shot, and a worn tape may end up with far more than N failed copies.
+These lines don't change the exit code. Between worn tapes, one that has had at least twice the other's
+failed reads isn't read for a file that the other could still supply. Short of that, either may be.
+
+**A worn tape is still read, and loaded again if need be, for a file with no other copy left on site.**
+That holds even if a duplicate is away, or the shot can't be delivered. So wear never costs a shot, and a
+worn tape may end up with far more than N failed copies.
 
 ## How sure it is
 
@@ -115,10 +118,10 @@ a tape or a disk, and carrying the results into the report.
   wait for any. Finding that out as early as possible is only tested.
 - *Worn tapes.* A tape is called worn just when drives have reported failed reads of at least N of its
   copies in this run. Without `--worn-after`, none is. A file is read from a worn tape only if each of
-  its copies on tapes that aren't worn has failed, is away or is known not to load. Setting a tape aside
-  gives up no file, and the copies that are passed over don't fail. It's only tested that a drive
-  reports every failed read. **Nothing limits how often a worn tape is read or loaded. If a tape and its
-  duplicate are both worn, the worse one may get all the reads** (see REVIEWS.md).
+  its copies on tapes that aren't worn has failed, is away or is known not to load. The same goes for its
+  copies on tapes with at most half as many failed reads, as they stand when the read is ordered. Setting a
+  tape aside gives up no file, and the copies that are passed over don't fail. It's only tested that a drive
+  reports every failed read, and that two equally bad tapes are seldom swapped.
 - *Tapes to fetch.* The chosen tapes are away and have a copy of every awaited file, and none of them
   could be left out. The rest is only tested: finding the awaited files, that a choice is always
   reached, which tapes are preferred, their order and their counts.

@@ -35,13 +35,13 @@ pub spec fn is_in_vault(file: File, faults: Faults, away: Set<TapeId>) -> Bool {
 
 pub type Verdict = try_copy(Location) | in_vault | lost(Loss)
 
-// Picks the cheapest copy that isn't away and hasn't failed. A last resort comes after all others.
-pub fn choose(
+// Of the copies that aren't away and haven't failed, picks the cheapest of the least risky.
+pub fn choose<Cost: Ordered + Plain>(
   file: File,
   faults: Faults,
   away: Set<TapeId>,
-  is_last_resort: fn(Location) -> Bool,
-  cost: fn(Location) -> Int,
+  risk: fn(Location) -> Int,
+  cost: fn(Location) -> Cost,
 ) -> Verdict {
   claim match result {
     :try_copy(location) =>
@@ -52,12 +52,14 @@ pub fn choose(
 
   claim if result is :lost(_) { not has_away_copy(file, away) }
 
-  claim if result is :try_copy(chosen) and is_last_resort(chosen) {
-    every at in file.copies { is_last_resort(at) or away.has(at.tape) or faults.has(at) }
+  claim if result is :try_copy(chosen) {
+    every at in file.copies {
+      risk(chosen) <= risk(at) or away.has(at.tape) or faults.has(at)
+    }
   }
 
   untried = file.copies.filter(location => not faults.has(location) and not away.has(location.tape))
-  if untried.min_by(at => (is_last_resort(at), cost(at))) is some(best) { return :try_copy(best) }
+  if untried.min_by(at => (risk(at), cost(at))) is some(best) { return :try_copy(best) }
   if file.copies.any(location => away.has(location.tape)) { return :in_vault }
   :lost(Loss { file, faults })
 }

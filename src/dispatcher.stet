@@ -72,7 +72,11 @@ pub fn Dispatcher.new(drives: Size) -> Dispatcher {
 
 // Whether this tape is in a drive, or will be once a drive is free.
 pub fn Dispatcher.is_active(self, tape: TapeId) -> Bool {
-  @requests.has(tape) or @drives.any(drive => drive.tape == tape)
+  @requests.has(tape) or @is_in_a_drive(tape)
+}
+
+pub fn Dispatcher.is_in_a_drive(self, tape: TapeId) -> Bool {
+  @drives.any(drive => drive.tape == tape)
 }
 
 pub fn Dispatcher.add(edit self, request: Request) {

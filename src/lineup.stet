@@ -6,6 +6,8 @@ import sorted { SortedSet }
 import ./catalog { FileId, Location, TapeId }
 import ./job { Job, ShotId }
 
+const last_rank = 1 << 56
+
 type Tape {
   rank: Size,  // A file is expected to come from the lowest-ranked tape that has it.
   is_active: Bool = false,
@@ -57,11 +59,13 @@ pub fn Lineup.set_active(edit self, tape: TapeId, is_active: Bool) {
   }
 }
 
-// Expects a worn tape's files from their other copies from now on.
-pub fn Lineup.set_aside(edit self, job: Job, tape: TapeId) { @demote(job, tape, @tapes.items.size) }
+// Expects a worn tape's files from their copies at lower levels of wear from now on.
+pub fn Lineup.set_aside(edit self, job: Job, tape: TapeId, level: Size) {
+  @demote(job, tape, @tapes.items.size + level)
+}
 
 // The same for a tape that won't load, to which even a worn one is preferred.
-pub fn Lineup.avoid(edit self, job: Job, tape: TapeId) { @demote(job, tape, @tapes.items.size + 1) }
+pub fn Lineup.avoid(edit self, job: Job, tape: TapeId) { @demote(job, tape, last_rank) }
 
 fn Lineup.demote(edit self, job: Job, tape: TapeId, rank: Size) {
   @tapes[tape].rank = rank

@@ -39,11 +39,20 @@ test "a file is expected from a worn tape only if its duplicate won't load" {
   job = job_of("A: a; B: a", "x: a")
   (worn, other) = each((TapeId(0), TapeId(1)), (TapeId(1), TapeId(0)))
   var lineup = Lineup(job, job.shot_ids())
-  lineup.set_aside(job, worn)
+  lineup.set_aside(job, worn, level: each(1, 1000))
   expect lineup.demand(worn) == 0 and lineup.demand(other) == 1
 
   lineup.avoid(job, other)
   expect lineup.demand(worn) == 1 and lineup.demand(other) == 0
+}
+
+test "of two worn tapes, a file is expected from the one at the lower level" {
+  job = job_of("A: a; B: a", "x: a")
+  (worse, better) = each((TapeId(0), TapeId(1)), (TapeId(1), TapeId(0)))
+  var lineup = Lineup(job, job.shot_ids())
+  for tape in [better, worse] { lineup.set_aside(job, tape, level: 1) }
+  lineup.set_aside(job, worse, level: 2)
+  expect lineup.demand(worse) == 0 and lineup.demand(better) == 1
 }
 
 test "shots are lined up by the tapes that aren't away, even once one has to be avoided" {

@@ -137,11 +137,9 @@ pub type Scheduler {
     if copy_in_hand(state_of(@files, file)) is some(at) { is_untried(@job, @files, file, at) }
   }
 
-  // A read is queued for a worn tape only as its file's last resort.
+  // A read is queued for a worn tape only if no tape that could supply its file is less worn.
   claim every request: Request {
-    if @dispatcher.is_queued(request) and @wear.worn.has(request.location.tape) {
-      has_only_worn_copies_left(@job, @files, request.file, @wear.worn, @unloadable)
-    }
+    if @dispatcher.is_queued(request) { is_least_worn(@job, @files, request, @wear, @unloadable) }
   }
 
   claim every method { keeps_all_faults(@files, old @files) }
@@ -209,11 +207,25 @@ spec fn has_only_worn_copies_left(
   job: Job,
   files: Map<FileId, Progress>,
   file: FileId,
-  worn: Set<TapeId>,
+  worn: Map<TapeId, Size>,
   unloadable: Map<TapeId, Fault>,
 ) -> Bool {
   every at: Location {
     if is_untried(job, files, file, at) { worn.has(at.tape) or unloadable.has(at.tape) }
+  }
+}
+
+spec fn is_least_worn(
+  job: Job,
+  files: Map<FileId, Progress>,
+  request: Request,
+  wear: Wear,
+  unloadable: Map<TapeId, Fault>,
+) -> Bool {
+  every at: Location {
+    if is_untried(job, files, request.file, at) and not unloadable.has(at.tape) {
+      wear.level_of(request.location.tape) <= wear.level_of(at.tape)
+    }
   }
 }
 
@@ -435,11 +447,12 @@ pub fn Scheduler.read_failed(edit self, read: Read, fault: Fault) {
 
   @files[read.file].fail_copy(read.location, fault)
 
-  // If this wears the tape out, the files that are queued on it choose their copies again.
+  // If this raises the tape's level of wear, the files that are queued on it choose their copies
+  // again.
   tape = read.location.tape
   var withdrawn = List<Request>()
   if @wear.count_failure(tape) {
-    @lineup.set_aside(@job, tape)
+    @lineup.set_aside(@job, tape, @wear.level_of(tape))
     withdrawn = @dispatcher.withdraw(tape)
   }
 
@@ -709,7 +722,7 @@ fn Scheduler.try_next_copy(edit self, file: FileId) {
       listed,
       @files[file].faults,
       @job.catalog.away,
-      at => @wear.worn.has(at.tape) or @unloadable.has(at.tape),
+      at => if @unloadable.has(at.tape) { Int.max_value() } else { @wear.level_of(at.tape) },
       at => @cost_of(at.tape),
     )
 
@@ -727,9 +740,10 @@ fn Scheduler.try_next_copy(edit self, file: FileId) {
   }
 }
 
-// Any tape that needs no further swap is cheaper than any that does.
-fn Scheduler.cost_of(self, tape: TapeId) -> Int {
-  @lineup.rank(tape) + if @dispatcher.is_active(tape) { 0 } else { @job.catalog.tapes.size }
+// Any tape that needs no further swap is cheaper than any that does. Only worn tapes can have the
+// same rank, and then the one that's in a drive keeps its files.
+fn Scheduler.cost_of(self, tape: TapeId) -> (Bool, Size, Bool) {
+  (not @dispatcher.is_active(tape), @lineup.rank(tape), not @dispatcher.is_in_a_drive(tape))
 }
 
 fn Scheduler.close_request(edit self, file: FileId, take state: FileState) {
