@@ -1116,3 +1116,36 @@ test "a worn tape is read even if a duplicate is away, or the shot can't be deli
       """
   })
 }
+
+// A file's size is the length of its name.
+fn background(name: Str) -> Text { name.pad_end(40, '_') }
+
+test "shots that share a background are restored together" with scenarios {
+  (inn, sea, sky) = (background("inn"), background("sea"), background("sky"))
+  tapes = """
+    BG: {inn} {sea} {sky};
+    A: d1_a d3_a d4_a d6_a d7_a d9_a;
+    B: d1_b d2_b d4_b d5_b d7_b d8_b;
+    C: d2_c d3_c d5_c d6_c d8_c d9_c
+    """
+  shots = """
+    c1: {inn} d1_a d1_b; c2: {inn} d2_b d2_c; c3: {inn} d3_a d3_c;
+    c4: {sea} d4_a d4_b; c5: {sea} d5_b d5_c; c6: {sea} d6_a d6_c;
+    c7: {sky} d7_a d7_b; c8: {sky} d8_b d8_c; c9: {sky} d9_a d9_c
+    """
+  with_archive(tapes, shots, () => {
+    expect report_with("--space 64")
+      .ends_with("9 of 9 shots delivered, 10 tape loads, 0 failed copies\n")
+  })
+}
+
+test "shots that alternate between two backgrounds are restored by background" with scenarios {
+  (left, right) = (background("left"), background("right"))
+  drawings = List.filled_by(8, n => "cel{n}")
+  tapes = "BG: {left} {right}; CEL: {background("title")} {drawings.join(" ")}"
+  shots = List.filled_by(8, n => "c{n}: {if n % 2 == 0 { left } else { right }} cel{n}")
+  with_archive(tapes, shots.join(";"), () => {
+    expect report_with("--space 56")
+      .ends_with("8 of 8 shots delivered, 3 tape loads, 0 failed copies\n")
+  })
+}
