@@ -223,6 +223,46 @@ test "with room for everything, the real drives read each file once, in one pass
   expect offsets_by_load().sum(offsets => offsets.size) == wanted.size
 }
 
+test "one run takes no more loads than a run for each scene, in any order" (seed: u32) {
+  var rng = random.new(seed)
+  (cel_tapes, drawings) = (1 + rng.below(6), 1 + rng.below(3))
+  var files_on = Map<Text, List<Text>>(), shots = List<Text>(), loads_by_scene = 0, space = 0
+  for scene in 0..2 + rng.below(4) {
+    background = "bg{scene}".pad_end(100 + rng.below(100), '_')
+    files_on.get_or_insert("BG", []).push(background)
+    var its_tapes = Set<Text>(), bytes = background.size
+    for shot in 0..2 + rng.below(6) {
+      files = List.filled_by(drawings, n => "d{scene}{shot}{n}")
+      shots.push("c{scene}{shot}: {background} {files.join(" ")}")
+      for file in files {
+        tape = "CEL{rng.below(cel_tapes)}"
+        files_on.get_or_insert(tape, []).push(file)
+        _ = its_tapes.add(tape)
+        bytes += file.size
+      }
+    }
+
+    // With room for the whole scene, a run of its own loads each of its tapes once.
+    loads_by_scene += 1 + its_tapes.size
+    space = max(space, bytes)
+  }
+
+  rng.shuffle(edit shots)
+  var tapes = ""
+  for label, files in files_on {
+    var stored = copy files
+    rng.shuffle(edit stored)
+    Fs.write_file("tapes/{label}", stored.join(""))
+    tapes += "{label}: {stored.join(" ")};"
+  }
+
+  space += rng.below(200)
+  worker = worker_for(tapes, shots.join(";"), speedup: 100.pow(rng.below(4)))
+  summary = always(() => staged_bytes() <= space, () => worker.run(space, 1 + rng.below(4)))
+  expect summary.outcomes.all(outcome => outcome is :delivered)
+  expect summary.totals.tape_loads <= loads_by_scene
+}
+
 // Whether the staging disk's task had run out of chores by this call.
 fn was_caught_up(at: Int) -> Bool {
   latest = Schedule.next_chore.calls.last_where(call => call.start_index < at) else return false
