@@ -2,6 +2,10 @@
 //
 // A tape is *active* if it's in a drive or about to be. The next shot is one that adds the fewest
 // tapes to the active ones, so the shots that share tapes are on the staging disk together.
+//
+// The lineup may be grouped by artwork too. Then a shared file is *started* once one of its shots
+// has had its turn, and the shots with the most bytes of started files come before all others. So a
+// background's shots share its space, and the tapes only settle ties.
 import sorted { SortedSet }
 import ./catalog { FileId, Location, TapeId }
 import ./job { Job, ShotId }
@@ -14,15 +18,27 @@ type Tape {
   shots: Set<ShotId> = Set(),  // the shots in the lineup that are expected to need it
 }
 
-type Entry { position: Size, tapes: List<TapeId>, inactive_tapes: Size }
+// The bytes of a shot's shared files. Both are 0 unless the lineup is grouped.
+type Artwork { started: i128 = 0, unstarted: i128 = 0 }
+
+type Entry { position: Size, tapes: List<TapeId>, inactive_tapes: Size, artwork: Artwork }
+
+data SortKey { artwork: (i128, i128), inactive_tapes: Size, position: Size, shot: ShotId }
+SortKey is Ordered
 
 pub type Lineup {
   tapes: SideTable<TapeId, Tape>,
   entries: Map<ShotId, Entry> = Map(),
-  order: SortedSet<(Size, Size, ShotId)> = SortedSet.new(),
+  order: SortedSet<SortKey> = SortedSet.new(),
+  unstarted: Map<FileId, List<ShotId>> = Map(),  // the shots that share each such file
 }
 
-fn Entry.key(self, shot: ShotId) -> (Size, Size, ShotId) { (@inactive_tapes, @position, shot) }
+fn Entry.key(self, shot: ShotId) -> SortKey {
+  // A shot that would start another background, as a dissolve does, is the last of its scene. That
+  // counts for no more than what's started, or the smallest background would choose the next scene.
+  artwork = (-@artwork.started, min(@artwork.unstarted, @artwork.started))
+  SortKey { artwork, inactive_tapes: @inactive_tapes, position: @position, shot }
+}
 
 pub fn Lineup.new(job: Job, shots: [ShotId]) -> Lineup {
   ranks = rank_tapes(job, shots)
@@ -31,18 +47,46 @@ pub fn Lineup.new(job: Job, shots: [ShotId]) -> Lineup {
   // Ties are settled by this order, which keeps together the shots that need the same tapes, and
   // runs along those tapes.
   by_place = shots.map(shot => (lineup.place_of(job, shot), shot)).sorted()
-  for position, (_, shot) in by_place { lineup.add(job, shot, position) }
+  for position, (_, shot) in by_place { lineup.add(job, shot, position, Artwork {}) }
   lineup
 }
 
-pub fn Lineup.first(self) -> ShotId? { (try @order.first()).2 }
+// This has to come before any shot's turn.
+pub fn Lineup.group_by_artwork(edit self, job: Job) {
+  for shot, _ in @entries {
+    for file in job.shots[shot].files { @unstarted.get_or_insert(file, []).push(shot) }
+  }
+
+  @unstarted.retain((_, shots) => shots.size > 1)
+  for file, shots in @unstarted {
+    for shot in shots {
+      @entries[shot].artwork.unstarted += job.catalog.files[file].size
+    }
+  }
+}
+
+pub fn Lineup.first(self) -> ShotId? { (try @order.first()).shot }
 
 pub fn Lineup.rank(self, tape: TapeId) -> Size { @tapes[tape].rank }
 
 // How many shots in the lineup are expected to need this tape.
 pub fn Lineup.demand(self, tape: TapeId) -> Size { @tapes[tape].shots.size }
 
-pub fn Lineup.remove(edit self, shot: ShotId) {
+pub fn Lineup.take_turn(edit self, job: Job, shot: ShotId) {
+  @remove(shot)
+  for file in job.shots[shot].files {
+    sharers = @unstarted.swap_remove(file) else continue
+    for other in sharers.filter(each => each != shot) {
+      edit entry = @entries[other]
+      _ = @order.remove(entry.key(other))
+      entry.artwork.started += job.catalog.files[file].size
+      entry.artwork.unstarted -= job.catalog.files[file].size
+      _ = @order.add(entry.key(other))
+    }
+  }
+}
+
+fn Lineup.remove(edit self, shot: ShotId) {
   entry = @entries.swap_remove(shot) else panic("a shot has only one turn")
   _ = @order.remove(entry.key(shot))
   for tape in entry.tapes { _ = @tapes[tape].shots.swap_remove(shot) }
@@ -70,16 +114,17 @@ pub fn Lineup.avoid(edit self, job: Job, tape: TapeId) { @demote(job, tape, last
 fn Lineup.demote(edit self, job: Job, tape: TapeId, rank: Size) {
   @tapes[tape].rank = rank
   for shot in @tapes[tape].shots.keys() {
-    position = @entries[shot].position
+    Entry { position, artwork, .. } = @entries[shot]
     @remove(shot)
-    @add(job, shot, position)
+    @add(job, shot, position, artwork)
   }
 }
 
-fn Lineup.add(edit self, job: Job, shot: ShotId, position: Size) {
+fn Lineup.add(edit self, job: Job, shot: ShotId, position: Size, artwork: Artwork) {
   (tapes, _) = @place_of(job, shot)
   for tape in tapes { _ = @tapes[tape].shots.add(shot) }
-  entry = Entry { position, inactive_tapes: tapes.count(tape => not @tapes[tape].is_active), tapes }
+  inactive_tapes = tapes.count(tape => not @tapes[tape].is_active)
+  entry = Entry { position, tapes, inactive_tapes, artwork }
   _ = @order.add(entry.key(shot))
   @entries[shot] = entry
 }

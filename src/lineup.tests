@@ -4,7 +4,7 @@ fn turns(job: Job, take lineup: Lineup) -> Text {
   var names = List<Text>()
   while lineup.first() is some(shot) {
     names.push(job.shots[shot].name)
-    lineup.remove(shot)
+    lineup.take_turn(job, shot)
   }
 
   names.join(" ")
@@ -66,4 +66,39 @@ test "shots are lined up by the tapes that aren't away, even once one has to be 
 
   lineup.avoid(job, TapeId(1))
   expect lineup.demand(TapeId(0)) == 0
+}
+
+fn grouped(job: Job) -> Lineup {
+  var lineup = Lineup(job, job.shot_ids())
+  lineup.group_by_artwork(job)
+  lineup
+}
+
+test "once grouped, a background's shots come together, whatever small file they all share" {
+  job = job_of(
+    "Art: p inn sea; A: a1 a2; B: b1 b2",
+    "w: p inn a1; x: p sea a2; y: p inn b1; z: p sea b2",
+  )
+  expect turns(job, Lineup(job, job.shot_ids())) == "w x y z"
+  expect turns(job, grouped(job)) == "w y x z"
+}
+
+test "a shot that dissolves to the next background is the last of its scene" {
+  job = job_of("Art: inn sea; A: a b c; B: d", "w: inn a; x: inn sea b; y: sea c; z: inn d")
+  expect turns(job, grouped(job)) == "w z x y"
+}
+
+test "the tapes choose the next scene, and not the size of its background" {
+  job = job_of("A: a b inn; B: c d forest", "w: inn a; x: inn b; y: forest c; z: forest d")
+  var lineup = grouped(job)
+  lineup.set_active(TapeId(1), true)
+  expect turns(job, lineup) == "y z w x"
+}
+
+test "a scene stays together when its shots are lined up again" {
+  job = job_of("A: inn sea a b c; B: inn c", "x: inn a; y: sea b; z: inn c")
+  var lineup = grouped(job)
+  lineup.take_turn(job, ShotId(0))
+  lineup.avoid(job, TapeId(0))
+  expect turns(job, lineup) == "z y"
 }

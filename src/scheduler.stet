@@ -328,6 +328,9 @@ pub fn Scheduler.new(
   Scheduler { ledger, lineup, dispatcher: Dispatcher(drives), wear: Wear(worn_after), files, job }
 }
 
+// Keeps together the shots that share files. This has to come before the first chore.
+pub fn Scheduler.group_by_artwork(edit self) { @lineup.group_by_artwork(@job) }
+
 // Has a file read just to learn whether it's lost or in the vault, for a shot that isn't being
 // restored.
 pub fn Scheduler.verify(edit self, file: FileId) {
@@ -609,7 +612,7 @@ fn Scheduler.try_turn(edit self, shot: ShotId) -> Bool {
   is_blocked = not @blockers(shot).is_empty()
   if not is_blocked and not @ledger.try_begin(shot, files) { return false }
 
-  @lineup.remove(shot)
+  @lineup.take_turn(@job, shot)
   for at, file in files {
     invariant @spare.is_valid()
     invariant every entry in @spare.entries() { is_staged_for(@files, entry.key.1, entry.key.0) }

@@ -200,6 +200,12 @@ fn Referee.play(edit self, pick: fn(Size) -> Size) {
   }
 }
 
+// Plays in either of the lineup's orders, with the players taking their steps at random.
+fn Referee.play_at_random(edit self, edit rng: random.Rng) {
+  if rng.below(2) == 0 { @scheduler.group_by_artwork() }
+  @play(players => rng.below(players))
+}
+
 // No shot is unfinished, and a file is lost only if its copies were all seen to fail.
 fn Referee.check_reasons(self, shot: ShotId) {
   if @handed_off.has(shot) {
@@ -303,7 +309,7 @@ test "the rules hold for any archive, damage and order of events" (seed: u32) {
       }
     }
 
-    referee.play(players => rng.below(players))
+    referee.play_at_random(edit rng)
   }
 }
 
@@ -319,7 +325,7 @@ test "they hold too if copies and tapes fail after they've worked once" (seed: u
       }
     }
 
-    referee.play(players => rng.below(players))
+    referee.play_at_random(edit rng)
   }
 }
 
@@ -337,7 +343,7 @@ test "they hold too with any tapes away, whether or not the others wear out" (se
       if wears_out and rng.below(6) == 0 { _ = referee.frail_tapes.add(location.tape) }
     }
 
-    referee.play(players => rng.below(players))
+    referee.play_at_random(edit rng)
   }
 }
 
@@ -357,7 +363,7 @@ test "they hold too if tapes are worn after a few failed reads" (seed: u32) {
       if is_frail and rng.below(6) == 0 { _ = referee.frail_tapes.add(location.tape) }
     }
 
-    referee.play(players => rng.below(players))
+    referee.play_at_random(edit rng)
   }
 }
 
@@ -412,7 +418,7 @@ fn played_on_two_tapes(space: Size, drives: Size, is_bad: fn(TapeId, Size) -> Bo
   }
 
   var rng = random.new(1)
-  referee.play(players => rng.below(players))
+  referee.play_at_random(edit rng)
   referee
 }
 
@@ -427,7 +433,7 @@ test "the rules hold for long tapes that shed at different rates" (seed: u32) {
     if rng.below(10) < tenths_bad[Int(location.tape)] { _ = referee.bad_copies.add(location) }
   }
 
-  referee.play(players => rng.below(players))
+  referee.play_at_random(edit rng)
 }
 
 test "the reads don't stay on a shedding tape when its duplicate is slightly worn" {
