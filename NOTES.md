@@ -24,6 +24,7 @@ None.
     or are known not to load.
 16. A tape that goes away between the run's start and its loading never fails a copy for that.
 17. A worn tape is never read for a file that a tape with at most half its failed reads could still supply.
+18. Saving swaps never costs a shot or overfills the staging disk.
 
 ## Other rules
 - A copy fails if its tape won't load, can't be read, ends too soon or has the wrong checksum, unless
@@ -72,7 +73,9 @@ None.
 - A shot that's larger than the staging disk is blocked, and listed with the space that it needs.
 - A shot that the output folder can't hold stops the run, with a message that names the file.
 - A file that isn't in the catalog blocks its shots, and is listed as not cataloged, not as lost.
-- A shared file that only later shots need is kept until its space is wanted, and may be read twice.
+- A shared file that only later shots need is kept until its space is wanted, and may be read many times.
+- Shots are grouped by artwork only if a rehearsal of that, on one drive, takes fewer loads than one of the
+  order by tapes on all the drives. A tie goes to the order by tapes.
 - A drive starts another pass over its tape if shots that were begun later want files behind its head,
   or a duplicate that it needs is there. It waits until the staging disk has no chores left. But if a
   shot comes to need the very file that's being checked, the drive backs up and reads it again at once.

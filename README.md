@@ -2,8 +2,8 @@
 
 Restores the drawings and backgrounds of chosen animated shots from archive tapes, through a staging
 disk that's too small to hold them all. It directs a simulated library whose drives work at the same
-time and share one loading arm. It restores together the shots that share tapes, reads in tape
-order, turns to duplicates after errors, and hands off each shot as soon as it's whole.
+time and share one loading arm. It restores together the shots that share tapes or artwork, reads
+in tape order, turns to duplicates after errors, and hands off each shot as soon as it's whole.
 
 ## Running it
 
@@ -53,6 +53,25 @@ denied tapes that aren't away have a copy of any listed file, the run doesn't st
 
 The output folder has to be able to hold every shot. One that it can't, such as a shot with both `sky`
 and `Sky` on a disk that ignores case, stops the run with a message that names the file.
+
+## How many loads it takes
+
+Shots can be restored in two orders. *By tapes*, those that need the tapes in the drives come first,
+which suits tapes by episode or department. *By artwork*, those that share a background come together,
+which suits drawings that are scattered over more tapes than there are drives. Before it loads a tape,
+a run rehearses both in memory, and goes by artwork if that takes fewer loads. That's under a second for
+most jobs, and about 30 s for 16,000 shots that need thousands of loads.
+
+600 shots in 20 scenes, each scene with a 200 KB background and drawings on eight tapes, take about 115
+loads on four drives with `--space 500KB`, and 161 on one. A run for each scene would take 180.
+
+What isn't promised:
+- The fewest loads possible, or any limit on them. With several drives, the count varies from run to run,
+  and more space or another drive doesn't always lower it.
+- The better order when the two are close, or when tapes are damaged or missing. The rehearsal assumes that
+  nothing fails, and the choice isn't made again.
+- The best order for each part of a mixed job. One is used for all of it, so separate runs may do better.
+- Few loads when shots each need several large shared files, in combinations that don't form scenes.
 
 ## Tapes in the vault
 
@@ -157,13 +176,14 @@ a tape or a disk, and carrying the results into the report.
   early names no tape to fetch.
 - The real tasks keep within the space, share the arm and read in tape order, on random archives and a
   simulated disk.
-- Swaps are few, even once a worn tape's shots turn to its duplicates. The order of shots is a heuristic,
-  and doesn't promise the fewest.
+- Both orders of shots deliver all that can be. Drawn jobs of scenes take no more loads than a run for each
+  scene would, give or take one for each drive if there are several. Swaps stay few once a worn tape's shots
+  turn to its duplicates.
 - A kill, a power cut or a failing disk leaves no shot half delivered, and the next run finishes.
 
 ## The code
 
 In src/, `scheduler` makes every decision, with `ledger` for space, `lineup` for the order of shots,
 `dispatcher` for the drives, `copies` for duplicates and `wear` for worn tapes. `worker` has the tasks
-that carry them out, on the `library`, the `staging` disk and the `outbox`. `fetch` chooses the tapes to
-bring from the vault.
+that carry them out, on the `library`, the `staging` disk and the `outbox`. `rehearsal` chooses between
+the lineup's two orders, and `fetch` chooses the tapes to bring from the vault.

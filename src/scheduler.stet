@@ -328,6 +328,11 @@ pub fn Scheduler.new(
   Scheduler { ledger, lineup, dispatcher: Dispatcher(drives), wear: Wear(worn_after), files, job }
 }
 
+// Whether any file is needed by several of the shots that haven't had their turn.
+pub fn Scheduler.has_shared_files(self) -> Bool {
+  @files.any((_, progress) => progress.turns_left > 1)
+}
+
 // Keeps together the shots that share files. This has to come before the first chore.
 pub fn Scheduler.group_by_artwork(edit self) { @lineup.group_by_artwork(@job) }
 

@@ -8,6 +8,7 @@ import ./dispatcher { DriveId, Swap }
 import ./job { Job, ShotId }
 import ./library { Arm, Drive, Interrupted, Library }
 import ./outbox { Found, Outbox }
+import ./rehearsal
 import ./report { Blocker, Outcome, Summary }
 import ./scheduler { Chore, Read, Scheduler }
 import ./staging { Staging }
@@ -47,7 +48,15 @@ pub fn Worker.run(self, space: Size, drives: Int, worn_after: WornAfter? = none)
 
   wanted = @job.shot_ids().filter(shot => @found[shot] is :nothing)
   busy_drives = min(drives, @job.catalog.tapes.size)  // Any others would stay empty.
-  with Schedule = Scheduler(@job, wanted, space, busy_drives, worn_after), Arm = library.new_arm() {
+  var scheduler = Scheduler(@job, wanted, space, busy_drives, worn_after)
+  if scheduler.has_shared_files() {
+    on_one_drive = Scheduler(@job, wanted, space, 1, worn_after)
+    if rehearsal.favors_grouping(scheduler, busy_drives, on_one_drive) {
+      scheduler.group_by_artwork()
+    }
+  }
+
+  with Schedule = take scheduler, Arm = library.new_arm() {
     for found in @found.items {
       :something_else(missing) = found else continue
       for file in missing { Schedule.verify(file) }

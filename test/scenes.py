@@ -1,7 +1,7 @@
 #!/usr/bin/env python3
 """Counts the loads that the built program, $PROGRAM, takes for shots that share large backgrounds.
 
-Set SHOTS=18000 for the largest that has been tried.
+Set SHOTS=6000 for the largest that has been tried.
 """
 import hashlib
 import os
