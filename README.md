@@ -35,6 +35,8 @@ error, and this report to standard output:
 | `--speedup N` | How many times faster than real hardware it runs (1000) |
 | `--worn-after N` | Set a tape aside once N of its copies have failed in reading. Without it, none is |
 
+In all three CSV files, a row after the header whose cells are all empty is skipped.
+
 It exits with 0 if every shot is delivered, 1 if some are blocked, and 4 if some wait and none is
 blocked. It exits with 2 if it couldn't start, and 3 if a disk failed, a tape was busy, denied or went
 away during the run, or the report couldn't be written. After that, a Ctrl-C or a crash, run it again:
@@ -151,7 +153,8 @@ a tape or a disk, and carrying the results into the report.
 - *Whole shots.* A shot is handed off only when all its files are staged, and counts as delivered just
   when that has finished, even in a run that's stopping. A folder gets a shot's name, or counts as
   already delivered, only if every file on the shot's list is cataloged and has passed a check in that
-  folder. The check itself, of size and SHA-256, is only tested.
+  folder. Checking a shot that's already there never ends the run because access is denied. The check
+  itself, of size and SHA-256, is only tested, and so is that a shot that can't be checked is blocked.
 - *Drives.* No two drives are given the same tape. A tape enters or leaves a drive only by the arm, and
   counts as back on the shelf only once it's unloaded. That the arm serves one drive at a time is only
   tested.
@@ -177,7 +180,7 @@ a tape or a disk, and carrying the results into the report.
 - The real tasks keep within the space, share the arm and read in tape order, on random archives and a
   simulated disk.
 - Both orders of shots deliver all that can be. Drawn jobs of scenes take no more loads than a run for each
-  scene would, give or take one for each drive if there are several. Swaps stay few once a worn tape's shots
+  scene would, plus one for each drive if there are several. Swaps stay few once a worn tape's shots
   turn to its duplicates.
 - A kill, a power cut or a failing disk leaves no shot half delivered, and the next run finishes.
 

@@ -1,5 +1,7 @@
 # Reviews
 
+The bugs below have been fixed, and the questions settled. README.md and NOTES.md say what holds today.
+
 ## 2027-01-08, at 21a2328
 
 ### Bug: `--worn-after` can move the reads onto the shedding tape
