@@ -1,7 +1,9 @@
 # Notes
 
 ## Open questions
-None.
+- Should a tape stop the run if it was missing at the start, turned up and was read, and then went away
+  again? It fails its remaining copies, as an image that was missing from the start, though rule 16 could
+  be read the other way.
 
 ## Rules that must always hold
 1. A shot is begun only when space is reserved for all its missing files, so the staging disk never
@@ -32,7 +34,6 @@ None.
   again until the next run.
 - A tape has gone away if its image can't be opened at loading, for any reason, or is now a folder, unless
   it was already missing or no use when the run began. An image that was only busy then counts as there.
-  One that was missing then and has turned up is read, but fails its copies if it goes missing again.
 - A tape is denied if the user may not read its image, or the image is a link that leads out of tapes/,
   whether or not anything is at its end. That includes one that leaves and comes back, as `../tapes/X`
   does. A link that stays inside tapes/ works.
