@@ -1,10 +1,5 @@
 # Notes
 
-## Open questions
-- Should a tape stop the run if it was missing at the start, turned up and was read, and then went away
-  again? It fails its remaining copies, as an image that was missing from the start, though rule 16 could
-  be read the other way.
-
 ## Rules that must always hold
 1. A shot is begun only when space is reserved for all its missing files, so the staging disk never
    holds more than it was given.
@@ -29,11 +24,10 @@
 18. Saving swaps never costs a shot or overfills the staging disk.
 
 ## Other rules
-- A copy fails if its tape won't load, can't be read, ends too soon or has the wrong checksum, unless
-  the tape was denied or busy, or has gone away. Neither a failed copy nor a tape that won't load is tried
-  again until the next run.
+- Neither a failed copy nor a tape that won't load is tried again until the next run.
 - A tape has gone away if its image can't be opened at loading, for any reason, or is now a folder, unless
   it was already missing or no use when the run began. An image that was only busy then counts as there.
+  One that was missing then, turns up and goes again is just a tape that won't load.
 - A tape is denied if the user may not read its image, or the image is a link that leads out of tapes/,
   whether or not anything is at its end. That includes one that leaves and comes back, as `../tapes/X`
   does. A link that stays inside tapes/ works.
@@ -44,8 +38,6 @@
   does, and so does one that has gone away. That holds even if a duplicate would do, or it was wanted only
   to check a blocked or waiting shot's files.
 - A tape that's worn is still named as worn if it later won't load.
-- A copy on a tape that's already known not to load is counted as failed only once its file has no other
-  to try, even on a worn tape.
 - Worn tapes are compared by level: `--worn-after`, twice that, four times that and so on, whichever a tape's
   failed reads last reached. A file comes from the lowest level that has it, and within a level from a tape
   that needs no swap. So a tape may be set aside for one with only slightly fewer failures.
@@ -102,4 +94,4 @@
 - Names are compared exactly, and can't have control characters. A shot's or a tape's can't have a
   slash or start with a dot, and a file's path can't leave its shot's folder.
 - At `--speedup 1`, the arm takes 10 s a trip and threading 15 s. Tape winds at 10 GB/s and reads at
-  300 MB/s. The last tapes stay in their drives, and a load that fails is counted among the loads.
+  300 MB/s. The last tapes stay in their drives.

@@ -22,6 +22,11 @@ error, and this report to standard output:
     delivered ep1-c04
     3 of 4 shots delivered, 4 tape loads, 3 failed copies
 
+The last line counts every load, even one that fails. It counts a copy as failed if reading it gave a
+read error, a tape that ends too soon or a wrong checksum, even if a duplicate then supplied the file.
+A copy on a tape that won't load fails only once its file has no other copy on site left to try, so it
+isn't counted if a duplicate supplies the file.
+
 | Argument | What it is |
 |-|-|
 | `ARCHIVE/catalog.csv` | A row for each copy of a file, with the columns `file,size,sha256,tape,offset` |
@@ -44,8 +49,8 @@ shots that are already delivered are checked and skipped. One that you may not r
 blocked with `name taken`.
 
 A tape has gone away if its image could be opened when the run began, but can't be at loading. The run
-names it and stops, and none of its copies fails. An image that was missing from the start does fail its
-copies, and so does a read error. **A network mount that drops while a tape is in a drive can look like a
+names it and stops, and none of its copies fails. An image that was missing from the start is a tape
+that won't load, and the run goes on. **A network mount that drops while a tape is in a drive can look like a
 read error, and have good files called lost.** If many are lost that way, check the mount and run again.
 
 A tape is denied if you may not read its image, or the image is a link that leads out of tapes/. If
