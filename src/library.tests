@@ -43,6 +43,15 @@ test "a tape that was missing when the run began is read if it has turned up" {
   expect drive.image is not none
 }
 
+test "a tape that was missing, turns up and goes again won't load, and hasn't gone away" {
+  var drive = new_drive()
+  Fs.write_file("tapes/Z", "sky")
+  drive.load("Z")
+  drive.unload()
+  io.remove("tapes/Z")
+  expect drive.load("Z") fails Fault.unloadable("no such file or folder")
+}
+
 test "a file of several blocks is read whole" {
   contents = List.filled_by(2 * block_bytes + 1, n => u8(n % 251))
   Fs.write_file("tapes/Long", concat(["x", contents]))

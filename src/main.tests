@@ -1,6 +1,8 @@
 // These tests run the real main on a simulated machine.
+import codec
 import file_details
 import random
+import sha256
 import sim
 import sockets { FakeSignals }
 import system { FakeDisk, FakeEnv }
@@ -452,6 +454,89 @@ test "a missing tape fails its copies, and the run goes on" with scenarios {
       1 of 2 shots delivered, 2 tape loads, 1 failed copy
 
       """
+  })
+}
+
+test "a missing tape's copy doesn't count as failed if a duplicate supplies it" with scenarios {
+  with_archive("A: sky ren; B: sky ren", "c1: sky; c2: ren", () => {
+    remove_file("archive/tapes/A")
+    expect report_with("--space 100")
+      == "delivered c1\ndelivered c2\n2 of 2 shots delivered, 2 tape loads, 0 failed copies\n"
+  })
+}
+
+test "a missing tape's copy counts as failed once its duplicate has failed too" with scenarios {
+  with_archive("A: sky ren; B: sky ren", "c1: sky; c2: ren", () => {
+    remove_file("archive/tapes/A")
+    write_file("archive/tapes/B", "skyre")
+    expect blocked_report(space: 100) == """
+      delivered c1
+      blocked c2
+        lost: ren
+          A at 3: the tape won't load (no such file or folder)
+          B at 3: the tape ends too soon
+      1 of 2 shots delivered, 2 tape loads, 2 failed copies
+
+      """
+  })
+}
+
+test "an image that's a folder from the start loads, and its read errors wear it" with scenarios {
+  with_archive("A: sky; B: ren", "c1: sky; c2: ren", () => {
+    remove_file("archive/tapes/A")
+    write_file("archive/tapes/A/misplaced-image", "sky")
+    expect report_with("--space 100 --worn-after 1", exit_code: 1) == """
+      blocked c1
+        lost: sky
+          A at 0: read error (it's a folder)
+      delivered c2
+      worn A
+      1 of 2 shots delivered, 2 tape loads, 1 failed copy
+
+      """
+  })
+}
+
+test "a duplicate on the same tape, an empty file and a repeated row need one load" with scenarios {
+  with_archive("A: 背景/空.tga cel 背景/空.tga", "c1: 背景/空.tga cel memo cel", () => {
+    listed = read_file("archive/catalog.csv") else panic("there's no catalog")
+    write_file("archive/catalog.csv", "{listed}memo,0,{codec.hex(sha256.sha256(""))},A,17\n")
+    write_file("archive/tapes/A", "{"?".repeat(14)}cel背景/空.tga")
+    expect report_with("--space 17")
+      == "delivered c1\n1 of 1 shot delivered, 1 tape load, 1 failed copy\n"
+    expect read_file("out/c1/背景/空.tga") == "背景/空.tga" and read_file("out/c1/memo") == ""
+  })
+}
+
+test "copies of a file that differ in size have the run refused" with scenarios {
+  with_archive("A: sky", "c1: sky", () => {
+    larger = "sky,4,{codec.hex(sha256.sha256("sky"))},B,0\n"
+    write_file("archive/catalog.csv", sketch.catalog_of("A: sky") + larger)
+    result = run_command("{command} --space 100")
+    expect result.exit_code == 2 and result.stdout == "" and result.stderr.contains("line 3")
+  })
+}
+
+test "a shot may need more tapes than there are drives, and each is loaded once" with scenarios {
+  tapes = "A: sky; B: ren; C: mio; D: sea; E: inn"
+  with_archive(tapes, "c1: sky ren mio sea inn; c2: inn sky", () => {
+    result = run_command("{command} --space 1KB")
+    expect result.exit_code == 0
+    expect result.stdout
+      == "delivered c1\ndelivered c2\n2 of 2 shots delivered, 5 tape loads, 0 failed copies\n"
+  })
+}
+
+test "backgrounds are read again if their tape can stay loaded beside each episode's"
+    with scenarios {
+  shots = """
+    c1: forest a; c2: harbor b; c3: forest c; c4: harbor d;
+    c5: forest e; c6: harbor f; c7: forest g; c8: harbor h
+    """
+  with_archive("BG: forest harbor; E1: a b c d; E2: e f g h", shots, () => {
+    result = run_command("{command} --space 10 --drives 2")
+    expect result.exit_code == 0
+    expect result.stdout.ends_with("8 of 8 shots delivered, 3 tape loads, 0 failed copies\n")
   })
 }
 
