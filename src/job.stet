@@ -44,6 +44,16 @@ fn look_up(catalog: Catalog, name: Str, paths: Set<Text>) -> Shot {
 
 pub fn Job.shot_ids(self) -> List<ShotId> { List.filled_by(@shots.size, n => ShotId.at(@shots, n)) }
 
+// How many of these shots need each file.
+pub fn Job.count_shots_by_file(self, shots: [ShotId]) -> SideTable<FileId, Size> {
+  var counts = SideTable<FileId, Size>.filled(@catalog.files, 0)
+  for shot in shots {
+    for file in @shots[shot].files { counts[file] += 1 }
+  }
+
+  counts
+}
+
 // The tapes that have a copy of any listed file, in the catalog's order.
 pub fn Job.tapes(self) -> List<TapeId> {
   var tapes = Set<TapeId>()

@@ -7,7 +7,6 @@
 part scheduler/turns, scheduler/requests, scheduler/drives, scheduler/chores, scheduler/outcomes
 part scheduler/terms
 
-import sorted { SortedMap }
 import ./catalog { FileId, Location, TapeId }
 import ./copies { Fault, Faults, Loss }
 import ./dispatcher { Dispatcher, DriveId, Request, Swap }
@@ -15,6 +14,7 @@ import ./job { Job, ShotId }
 import ./ledger { Ledger }
 import ./lineup { Lineup }
 import ./report { Blocker, Outcome, Totals, VaultFile }
+import ./spares { Spares }
 import ./wear { Wear, WornAfter }
 
 // Work for a drive. A file that no begun shot needs has no space, so it's read without being kept,
@@ -31,11 +31,8 @@ type Progress {
   state: FileState = :on_tape,
   faults: Faults = Map(),
   has_been_read: Bool = false,
-  turns_left: Size = 0,           // how many shots in the lineup need it
   awaited_by: List<ShotId> = [],  // the begun shots that are waiting for it
 }
-
-fn Progress.spare_key(self, file: FileId) -> (Size, FileId) { (@turns_left, file) }
 
 fn Progress.fail_copy(edit self, location: Location, fault: Fault) {
   @faults[location] = fault
@@ -48,14 +45,13 @@ pub type Scheduler {
   lineup: Lineup,
   dispatcher: Dispatcher,
   wear: Wear,
+  spares: Spares,
   files: Map<FileId, Progress>,
   open_requests: Size = 0,  // how many files are :queued or :reading
   unloadable: Map<TapeId, Fault> = Map(),
   awaiting: Map<ShotId, Set<FileId>> = Map(),  // the files that each begun shot is waiting for
   settled: Deque<ShotId> = Deque(),            // begun shots that are waiting for no file
   handing_off: ShotId? = none,
-  // The staged files that no begun shot needs, by `turns_left`. Keeping them saves swaps.
-  spare: SortedMap<(Size, FileId), ()> = SortedMap.new(),
   is_disk_busy: Bool = true,  // whether a chore may be under way or due
   delivered: Set<ShotId> = Set(),
   tape_loads: Size = 0,
@@ -104,9 +100,9 @@ pub type Scheduler {
   claim every tape, _ in @unloadable { not @dispatcher.wants(tape) }
 
   // A spare file is staged, and no begun shot needs it.
-  claim @spare.is_valid()
-  claim every entry in @spare.entries() { is_staged_for(@files, entry.key.1, entry.key.0) }
-  claim every entry in @spare.entries() { not @ledger.is_needed(entry.key.1) }
+  claim every file: FileId {
+    if @spares.has(file) { is_spare(@ledger, @files, file) }
+  }
 
   // A file is lost only after every cataloged copy has failed.
   claim every file, progress in @files {
@@ -190,17 +186,18 @@ pub fn Scheduler.new(
 
   var files = Map<FileId, Progress>()
   for shot in shots {
-    for file in job.shots[shot].files { files.get_or_insert(file, Progress {}).turns_left += 1 }
+    for file in job.shots[shot].files { files[file] = Progress {} }
   }
 
-  ledger = Ledger(space, SideTable.filled_by(job.catalog.files, file => file.size))
-  lineup = Lineup(job, shots)
-  Scheduler { ledger, lineup, dispatcher: Dispatcher(drives), wear: Wear(worn_after), files, job }
-}
-
-// Whether any file is needed by several of the shots that haven't had their turn.
-pub fn Scheduler.has_shared_files(self) -> Bool {
-  @files.any((_, progress) => progress.turns_left > 1)
+  Scheduler {
+    ledger: Ledger(space, SideTable.filled_by(job.catalog.files, file => file.size)),
+    lineup: Lineup(job, shots),
+    dispatcher: Dispatcher(drives),
+    wear: Wear(worn_after),
+    spares: Spares(job, shots),
+    files,
+    job,
+  }
 }
 
 // Keeps together the shots that share files. This has to come before the first chore.

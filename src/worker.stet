@@ -49,7 +49,7 @@ pub fn Worker.run(self, space: Size, drives: Int, worn_after: WornAfter? = none)
   wanted = @job.shot_ids().filter(shot => @found[shot] is :nothing)
   busy_drives = min(drives, @job.catalog.tapes.size)  // Any others would stay empty.
   var scheduler = Scheduler(@job, wanted, space, busy_drives, worn_after)
-  if scheduler.has_shared_files() {
+  if @job.count_shots_by_file(wanted).items.any(count => count > 1) {
     on_one_drive = Scheduler(@job, wanted, space, 1, worn_after)
     if rehearsal.favors_grouping(scheduler, busy_drives, on_one_drive) {
       scheduler.group_by_artwork()

@@ -31,7 +31,7 @@ pub fn Scheduler.next_chore(edit self) -> Chore? {
 
   if @handing_off.take() is some(shot) { @end(shot) }
   while @is_disk_busy {
-    if @spare.first()?.key is some((0, file)) { return @evict([file]) }
+    if @spares.first_unwanted() is some(file) { return @evict([file]) }
     if @lineup.first() is some(shot) and @try_turn(shot) { continue }
     match @settled.pop_front() {
       some(shot) if @is_whole(shot) => {
@@ -74,36 +74,22 @@ fn Scheduler.end(edit self, shot: ShotId) {
   @ledger.end(shot)
   for file in @job.shots[shot].files {
     if @ledger.is_needed(file) { continue }
-    if @files[file].state is :staged {
-      _ = @spare.put(@files[file].spare_key(file), ())
-    } else {
-      @ledger.release(file)
-    }
+    if @files[file].state is :staged { @spares.add(file) } else { @ledger.release(file) }
   }
 }
 
 // The least wanted spare files whose space would let the next shot begin, if there are enough.
 fn Scheduler.spares_in_the_way(self) -> List<FileId>? {
   claim if result is some(chosen) {
-    every file in chosen { @is_spare(file) }
+    every file in chosen { is_spare(@ledger, @files, file) }
   }
 
   files = @job.shots[try @lineup.first()].files
-  its_own = Set.of(files)
-  var shortfall = @ledger.shortfall(files), chosen = List<FileId>()
-  for entry in @spare.iter() {
-    (_, file) = entry.key
-    if its_own.has(file) { continue }
-    chosen.push(file)
-    shortfall -= @job.catalog.files[file].size
-    if shortfall <= 0 { return chosen }
-  }
-
-  none
+  @spares.least_wanted(@ledger.shortfall(files), @ledger.sizes, staying: Set.of(files))
 }
 
 fn Scheduler.evict(edit self, files: [FileId]) -> Chore {
-  proved require every file in files { @is_spare(file) }
+  proved require every file in files { is_spare(@ledger, @files, file) }
   claim result is :remove(removed) and removed == files
   claim every file in files { not @ledger.is_needed(file) }
   claim @ledger.reserved + files.sum(file => @ledger.sizes.get(file) else 0) == old @ledger.reserved
@@ -111,6 +97,7 @@ fn Scheduler.evict(edit self, files: [FileId]) -> Chore {
     files.has(other) or identical(state_of(@files, other), state_of(old @files, other))
   }
 
+  @spares.remove(files)
   for at, file in files {
     invariant @ledger.reserved + files[..at].sum(each => @ledger.sizes.get(each) else 0)
       == old @ledger.reserved
@@ -119,7 +106,6 @@ fn Scheduler.evict(edit self, files: [FileId]) -> Chore {
     }
 
     @ledger.release(file)
-    _ = @spare.remove(@files[file].spare_key(file))
     @files[file].state = :on_tape
   }
 

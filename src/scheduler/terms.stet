@@ -107,12 +107,8 @@ spec fn Scheduler.is_unqueued(self, shot: ShotId) -> Bool {
   not @awaiting.has(shot) and @handing_off != shot and every other in @settled { other != shot }
 }
 
-spec fn is_staged_for(files: Map<FileId, Progress>, file: FileId, turns: Size) -> Bool {
-  files.get(file) is some(progress) and progress.state is :staged and progress.turns_left == turns
-}
-
-spec fn Scheduler.is_spare(self, file: FileId) -> Bool {
-  state_of(@files, file) is :staged and not @ledger.is_needed(file)
+spec fn is_spare(ledger: Ledger, files: Map<FileId, Progress>, file: FileId) -> Bool {
+  state_of(files, file) is :staged and not ledger.is_needed(file)
 }
 
 spec fn Scheduler.is_same_or_requeued(self, file: FileId, earlier: FileState) -> Bool {

@@ -14,26 +14,11 @@ fn Scheduler.try_turn(edit self, shot: ShotId) -> Bool {
 
   files = copy @job.shots[shot].files
   @find_vault_files(files)
-  spec known = @files
   is_blocked = not @blockers(shot).is_empty()
   if not is_blocked and not @ledger.try_begin(shot, files) { return false }
 
   @lineup.take_turn(@job, shot)
-  for at, file in files {
-    invariant @spare.is_valid()
-    invariant every entry in @spare.entries() { is_staged_for(@files, entry.key.1, entry.key.0) }
-    invariant every entry in @spare.entries() {
-      files[at..].has(entry.key.1) or not @ledger.is_needed(entry.key.1)
-    }
-
-    invariant every id: FileId { identical(state_of(@files, id), state_of(known, id)) }
-
-    edit progress = @files[file]
-    was_spare = @spare.remove(progress.spare_key(file)) is not none
-    progress.turns_left -= 1
-    if was_spare and not @ledger.is_needed(file) { _ = @spare.put(progress.spare_key(file), ()) }
-  }
-
+  @spares.count_turn(files)
   if is_blocked {
     for file in files.filter(each => not @files[each].has_been_read) {
       invariant keeps_all_on_disk(@files, old @files)
@@ -41,6 +26,7 @@ fn Scheduler.try_turn(edit self, shot: ShotId) -> Bool {
       @request(file)
     }
   } else {
+    @spares.remove(files)
     @gather(shot, files.filter(file => @files[file].state is not :staged))
   }
 
