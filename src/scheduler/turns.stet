@@ -2,8 +2,7 @@
 part of scheduler
 
 // Gives a shot its turn, or returns false if it has to wait for space. A shot that's known to be
-// blocked, or to need a file in the vault, takes no space. Its files are only read to find out what
-// else it lacks.
+// blocked, or to need a file in the vault, takes no space.
 fn Scheduler.try_turn(edit self, shot: ShotId) -> Bool {
   claim keeps_all_on_disk(@files, old @files)
 
@@ -14,22 +13,14 @@ fn Scheduler.try_turn(edit self, shot: ShotId) -> Bool {
 
   files = copy @job.shots[shot].files
   @find_vault_files(files)
-  is_blocked = not @blockers(shot).is_empty()
-  if not is_blocked and not @ledger.try_begin(shot, files) { return false }
+  if not @blockers(shot).is_empty() {
+    @verify_unread(files)
+  } else if not @try_begin(shot, files) {
+    return false
+  }
 
   @lineup.take_turn(@job, shot)
   @spares.count_turn(files)
-  if is_blocked {
-    for file in files.filter(each => not @files[each].has_been_read) {
-      invariant keeps_all_on_disk(@files, old @files)
-
-      @request(file)
-    }
-  } else {
-    @spares.remove(files)
-    @gather(shot, files.filter(file => @files[file].state is not :staged))
-  }
-
   true
 }
 
@@ -49,6 +40,32 @@ fn Scheduler.needs_away_tape(self, file: FileId) -> Bool {
     and locations.all(at => @job.catalog.away.has(at.tape) or @unloadable.has(at.tape))
 }
 
+// Finds out what else a shot that's held back lacks. A file that has been read isn't tried again.
+fn Scheduler.verify_unread(edit self, files: [FileId]) {
+  claim keeps_all_on_disk(@files, old @files)
+
+  for file in files {
+    invariant keeps_all_on_disk(@files, old @files)
+
+    if not @files[file].has_been_read { @request(file) }
+  }
+}
+
+// Begins the shot if there's space for all its files.
+fn Scheduler.try_begin(edit self, shot: ShotId, files: [FileId]) -> Bool {
+  proved require @job.shots.get(Int(shot)) is some(listed)
+    and listed.files == files
+    and listed.uncataloged.is_empty()
+
+  claim keeps_all_on_disk(@files, old @files)
+
+  if not @ledger.try_begin(shot, files) { return false }
+  @spares.remove(files)
+  @gather(shot, files.filter(file => @files[file].state is not :staged))
+  true
+}
+
+// Has a begun shot wait for the files that aren't staged, and requests them.
 fn Scheduler.gather(edit self, shot: ShotId, missing: [FileId]) {
   proved require @is_unqueued(shot)
   proved require @ledger.begun.get(shot) is some(files)
