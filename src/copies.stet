@@ -1,5 +1,6 @@
 // Decides which copy of a file to try next, and when the file is lost or in the vault.
 import ./catalog { File, Location, TapeId }
+import ./risk { Risk }
 
 // Why a copy couldn't be read.
 pub type Fault = unloadable(Text) | read_error(Text) | cut_short | wrong_checksum
@@ -40,8 +41,8 @@ pub fn choose<Cost: Ordered + Plain>(
   file: File,
   faults: Faults,
   away: Set<TapeId>,
-  risk: fn(Location) -> Int,
-  cost: fn(Location) -> Cost,
+  risk_of: fn(Location) -> Risk,
+  cost_of: fn(Location) -> Cost,
 ) -> Verdict {
   claim match result {
     :try_copy(location) =>
@@ -54,12 +55,12 @@ pub fn choose<Cost: Ordered + Plain>(
 
   claim if result is :try_copy(chosen) {
     every at in file.copies {
-      risk(chosen) <= risk(at) or away.has(at.tape) or faults.has(at)
+      risk_of(chosen) <= risk_of(at) or away.has(at.tape) or faults.has(at)
     }
   }
 
   untried = file.copies.filter(location => not faults.has(location) and not away.has(location.tape))
-  if untried.min_by(at => (risk(at), cost(at))) is some(best) { return :try_copy(best) }
+  if untried.min_by(at => (risk_of(at), cost_of(at))) is some(best) { return :try_copy(best) }
   if file.copies.any(location => away.has(location.tape)) { return :in_vault }
   :lost(Loss { file, faults })
 }

@@ -6,7 +6,7 @@ test "the copies are tried from the cheapest on, even two on one tape, before th
   ]
   file = File { path: "sky", size: 1, sha256: [], copies }
   var faults: Faults = Map()
-  while choose(file, faults, Set(), _ => 0, at => at.offset) is :try_copy(location) {
+  while choose(file, faults, Set(), _ => risk.sound, at => at.offset) is :try_copy(location) {
     faults[location] = :wrong_checksum
   }
 

@@ -9,11 +9,11 @@
 import sorted { SortedSet }
 import ./catalog { FileId, Location, TapeId }
 import ./job { Job, ShotId }
-
-const last_rank = 1 << 56
+import ./risk { Risk }
 
 type Tape {
-  rank: Size,  // A file is expected to come from the lowest-ranked tape that has it.
+  risk: Risk = risk.sound,
+  rank: Size,  // from `rank_tapes`
   is_active: Bool = false,
   shots: Set<ShotId> = Set(),  // the shots in the lineup that are expected to need it
 }
@@ -67,7 +67,10 @@ pub fn Lineup.group_by_artwork(edit self, job: Job) {
 
 pub fn Lineup.first(self) -> ShotId? { (try @order.first()).shot }
 
-pub fn Lineup.rank(self, tape: TapeId) -> Size { @tapes[tape].rank }
+// Of two sound tapes, the lower-ranked one is preferred. Other tapes of equal risk tie.
+pub fn Lineup.rank(self, tape: TapeId) -> Size {
+  if @tapes[tape].risk == risk.sound { @tapes[tape].rank } else { 0 }
+}
 
 // How many shots in the lineup are expected to need this tape.
 pub fn Lineup.demand(self, tape: TapeId) -> Size { @tapes[tape].shots.size }
@@ -103,16 +106,9 @@ pub fn Lineup.set_active(edit self, tape: TapeId, is_active: Bool) {
   }
 }
 
-// Expects a worn tape's files from their copies at lower levels of wear from now on.
-pub fn Lineup.set_aside(edit self, job: Job, tape: TapeId, level: Size) {
-  @demote(job, tape, @tapes.items.size + level)
-}
-
-// The same for a tape that won't load, to which even a worn one is preferred.
-pub fn Lineup.avoid(edit self, job: Job, tape: TapeId) { @demote(job, tape, last_rank) }
-
-fn Lineup.demote(edit self, job: Job, tape: TapeId, rank: Size) {
-  @tapes[tape].rank = rank
+// Records that a tape has become riskier, and lines up its shots again by their other copies.
+pub fn Lineup.demote(edit self, job: Job, tape: TapeId, to: Risk) {
+  @tapes[tape].risk = to
   for shot in @tapes[tape].shots.keys() {
     Entry { position, artwork, .. } = @entries[shot]
     @remove(shot)
@@ -138,9 +134,9 @@ fn Lineup.place_of(self, job: Job, shot: ShotId) -> (List<TapeId>, Size) {
   (Set.of(locations.map(location => location.tape)).keys().sorted(), offsets[offsets.size / 2])
 }
 
-// Returns none if all the file's copies are away.
+// The copy on the least risky tape, and then the lowest-ranked. It's none if all are away.
 fn Lineup.expected_copy(self, job: Job, file: FileId) -> Location? {
-  job.catalog.copies_on_site(file).min_by(location => @rank(location.tape))
+  job.catalog.copies_on_site(file).min_by(at => (@tapes[at.tape].risk, @rank(at.tape)))
 }
 
 // Ranks the tapes so that few of them supply all the files, by greedy set cover: each next tape has

@@ -31,7 +31,7 @@ test "one tape that has everything is preferred to two, until it has to be avoid
   var lineup = Lineup(job, job.shot_ids())
   expect [0, 1, 2].map(n => lineup.demand(TapeId(n))) == [0, 0, 1]
 
-  lineup.avoid(job, TapeId(2))
+  lineup.demote(job, TapeId(2), risk.unloadable)
   expect [0, 1, 2].map(n => lineup.demand(TapeId(n))) == [1, 1, 0]
 }
 
@@ -39,10 +39,10 @@ test "a file is expected from a worn tape only if its duplicate won't load" {
   job = job_of("A: a; B: a", "x: a")
   (worn, other) = each((TapeId(0), TapeId(1)), (TapeId(1), TapeId(0)))
   var lineup = Lineup(job, job.shot_ids())
-  lineup.set_aside(job, worn, level: each(1, 1000))
+  lineup.demote(job, worn, risk.worn(each(1, 1000)))
   expect lineup.demand(worn) == 0 and lineup.demand(other) == 1
 
-  lineup.avoid(job, other)
+  lineup.demote(job, other, risk.unloadable)
   expect lineup.demand(worn) == 1 and lineup.demand(other) == 0
 }
 
@@ -50,8 +50,8 @@ test "of two worn tapes, a file is expected from the one at the lower level" {
   job = job_of("A: a; B: a", "x: a")
   (worse, better) = each((TapeId(0), TapeId(1)), (TapeId(1), TapeId(0)))
   var lineup = Lineup(job, job.shot_ids())
-  for tape in [better, worse] { lineup.set_aside(job, tape, level: 1) }
-  lineup.set_aside(job, worse, level: 2)
+  for tape in [better, worse] { lineup.demote(job, tape, risk.worn(1)) }
+  lineup.demote(job, worse, risk.worn(2))
   expect lineup.demand(worse) == 0 and lineup.demand(better) == 1
 }
 
@@ -64,7 +64,7 @@ test "shots are lined up by the tapes that aren't away, even once one has to be 
   var lineup = Lineup(job, job.shot_ids())
   expect turns(job, lineup) == "w y x z"
 
-  lineup.avoid(job, TapeId(1))
+  lineup.demote(job, TapeId(1), risk.unloadable)
   expect lineup.demand(TapeId(0)) == 0
 }
 
@@ -99,6 +99,6 @@ test "a scene stays together when its shots are lined up again" {
   job = job_of("A: inn sea a b c; B: inn c", "x: inn a; y: sea b; z: inn c")
   var lineup = grouped(job)
   lineup.take_turn(job, ShotId(0))
-  lineup.avoid(job, TapeId(0))
+  lineup.demote(job, TapeId(0), risk.unloadable)
   expect turns(job, lineup) == "z y"
 }

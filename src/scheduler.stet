@@ -14,6 +14,7 @@ import ./job { Job, ShotId }
 import ./ledger { Ledger }
 import ./lineup { Lineup }
 import ./report { Blocker, Outcome, Totals, VaultFile }
+import ./risk { Risk }
 import ./spares { Spares }
 import ./wear { Wear, WornAfter }
 

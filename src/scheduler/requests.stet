@@ -60,7 +60,7 @@ fn Scheduler.try_next_copy(edit self, file: FileId) {
       listed,
       @files[file].faults,
       @job.catalog.away,
-      at => if @unloadable.has(at.tape) { Int.max_value() } else { @wear.level_of(at.tape) },
+      at => @risk_of(at.tape),
       at => @cost_of(at.tape),
     )
 
@@ -78,10 +78,25 @@ fn Scheduler.try_next_copy(edit self, file: FileId) {
   }
 }
 
-// Any tape that needs no further swap is cheaper than any that does. Only worn tapes can have the
-// same rank, and then the one that's in a drive keeps its files.
-fn Scheduler.cost_of(self, tape: TapeId) -> (Bool, Size, Bool) {
-  (not @dispatcher.is_active(tape), @lineup.rank(tape), not @dispatcher.is_in_a_drive(tape))
+fn Scheduler.risk_of(self, tape: TapeId) -> Risk {
+  if @unloadable.has(tape) { risk.unloadable } else { risk.worn(@wear.level_of(tape)) }
+}
+
+// What settles the choice between tapes of equal risk, in this order.
+data Cost {
+  needs_another_swap: Bool,
+  rank: Size,
+  is_out_of_drives: Bool,  // Worn tapes tie in rank, and then the one in a drive keeps its files.
+}
+
+Cost is Ordered
+
+fn Scheduler.cost_of(self, tape: TapeId) -> Cost {
+  Cost {
+    needs_another_swap: not @dispatcher.is_active(tape),
+    rank: @lineup.rank(tape),
+    is_out_of_drives: not @dispatcher.is_in_a_drive(tape),
+  }
 }
 
 fn Scheduler.close_request(edit self, file: FileId, take state: FileState) {
