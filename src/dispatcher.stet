@@ -70,11 +70,6 @@ pub fn Dispatcher.new(drives: Size) -> Dispatcher {
   Dispatcher { drives: List.filled(drives, Drive {}) }
 }
 
-// Whether this tape is in a drive, or will be once a drive is free.
-pub fn Dispatcher.is_active(self, tape: TapeId) -> Bool {
-  @requests.has(tape) or @is_in_a_drive(tape)
-}
-
 pub fn Dispatcher.is_in_a_drive(self, tape: TapeId) -> Bool {
   @drives.any(drive => drive.tape == tape)
 }

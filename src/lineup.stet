@@ -1,7 +1,8 @@
 // The shots that haven't had their turn, in the order that limits tape swaps.
 //
-// A tape is *active* if it's in a drive or about to be. The next shot is one that adds the fewest
-// tapes to the active ones, so the shots that share tapes are on the staging disk together.
+// A tape is *active* if it's in a drive or about to be: from when a read is queued for it, until
+// it's swapped out or fails to load. The next shot is one that adds the fewest tapes to the active
+// ones, so the shots that share tapes are on the staging disk together.
 //
 // The lineup may be grouped by artwork too. Then a shared file is *started* once one of its shots
 // has had its turn, and the shots with the most bytes of started files come before all others. So a
@@ -71,6 +72,8 @@ pub fn Lineup.first(self) -> ShotId? { (try @order.first()).shot }
 pub fn Lineup.rank(self, tape: TapeId) -> Size {
   if @tapes[tape].risk == risk.sound { @tapes[tape].rank } else { 0 }
 }
+
+pub fn Lineup.is_active(self, tape: TapeId) -> Bool { @tapes[tape].is_active }
 
 // How many shots in the lineup are expected to need this tape.
 pub fn Lineup.demand(self, tape: TapeId) -> Size { @tapes[tape].shots.size }

@@ -189,6 +189,8 @@ fn Referee.play(edit self, pick: fn(Size) -> Size) {
       has_moved = if player == 0 { @step_disk() } else { @step_drive(player - 1) }
       if has_moved { break }
     }
+
+    @check_active_tapes()
   }
 
   expect @chore is some(:stop) and @orders.all(order => order is some(:stop))
@@ -204,6 +206,23 @@ fn Referee.play(edit self, pick: fn(Size) -> Size) {
 fn Referee.play_at_random(edit self, edit rng: random.Rng) {
   if rng.below(2) == 0 { @scheduler.group_by_artwork() }
   @play(players => rng.below(players))
+}
+
+// A tape is active just when it's in a drive, is on its way to one, or has a file wanted from it.
+fn Referee.check_active_tapes(self) {
+  var active = Set<TapeId>()
+  for drive, order in @orders {
+    tape = if order is some(:swap(swap)) { some(swap.load) } else { @loaded[drive] }
+    if tape is some(held) { _ = active.add(held) }
+  }
+
+  for _, progress in @scheduler.files {
+    if progress.state is :queued(at) { _ = active.add(at.tape) }
+  }
+
+  for tape in @job.catalog.all_tapes() {
+    expect @scheduler.lineup.is_active(tape) == active.has(tape)
+  }
 }
 
 // No shot is unfinished, and a file is lost only if its copies were all seen to fail.

@@ -93,7 +93,7 @@ Cost is Ordered
 
 fn Scheduler.cost_of(self, tape: TapeId) -> Cost {
   Cost {
-    needs_another_swap: not @dispatcher.is_active(tape),
+    needs_another_swap: not @lineup.is_active(tape),
     rank: @lineup.rank(tape),
     is_out_of_drives: not @dispatcher.is_in_a_drive(tape),
   }
