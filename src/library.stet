@@ -6,6 +6,7 @@ import sha256 { Sha256 }
 import tasks
 import ./catalog { File }
 import ./copies { Fault }
+import ./shelf { Shelf }
 
 const arm_trip = 10s  // to carry one tape between the shelf and a drive
 const threading = 15s
@@ -21,22 +22,7 @@ pub fn new_arm() -> semaphore.Semaphore { semaphore.Semaphore.new(1) }
 // The task was canceled. That says nothing about the tape, so it's never a Fault.
 pub data Interrupted {}
 
-pub data Library {
-  shelf: Path,  // the folder of tape images
-  speedup: Speedup,
-  // The tapes whose images were no use when the run began. Any other that won't load has gone away.
-  bad_from_start: Frozen<Set<Text>>,
-}
-
-// Notes which of these tapes are missing or can't be opened, without loading any.
-pub fn Library.new(take shelf: Path, speedup: Speedup, labels: [Text]) -> Library {
-  library = Library { shelf, speedup, bad_from_start: Frozen.of(Set<Text>()) }
-  bad = labels.filter(label => is_bad_image(library.image_of(label)))
-  Library { ..library, bad_from_start: Frozen.of(Set.of(bad)) }
-}
-
-// A link at this path is followed only if it stays on the shelf. Any other is denied.
-pub fn Library.image_of(self, label: Str) -> Path { "{@shelf}/{label}" }
+pub data Library { shelf: Frozen<Shelf>, speedup: Speedup }
 
 // How many times faster than real hardware the library runs.
 pub type Speedup = Int where it >= 1
@@ -64,18 +50,15 @@ pub fn Drive.load(edit self, label: Str) fails Fault | Interrupted | io.Error {
   }
 
   // Nor is one that has gone away since the run began.
-  claim if fails Fault { @library.bad_from_start.has(label) }
+  claim if fails Fault { @library.shelf.bad_from_start.has(label) }
 
   claim never uses files except [io.open, io.File.stat]
 
   @use_arm()
   @spend(threading)
-  path = @library.image_of(label)
-  was_there = not @library.bad_from_start.has(label)
-  @image = (if was_there { open_image(path) } else { io.open(path) }) catch e {
+  @image = @library.open_tape(label) catch e {
     @use_arm()  // The tape goes back.
-    if was_there { fail e }
-    fail Fault.unloadable(blame_tape(e))
+    fail e
   }
 }
 
@@ -150,27 +133,20 @@ fn Drive.spend(edit self, time: Duration) fails Interrupted {
   if not tasks.yield_now() { fail Interrupted {} }
 }
 
-// A folder would open too, and only fail once it's read.
-fn open_image(path: Path) -> io.File {
-  image = io.open(path)
-  if image.stat().kind is :folder { fail image.error(:is_folder) }
-  image
-}
+fn Library.open_tape(self, label: Str) -> io.File fails Fault | Interrupted | io.Error {
+  // An image that was there at the start and is no use now has gone away, which is no Fault.
+  if not @shelf.bad_from_start.has(label) { return @shelf.open_image(label) }
 
-fn is_bad_image(path: Path) -> Bool {
-  _ = open_image(path) catch e {
-    _ = blame_tape(e) catch _ { return false }
-    return true
-  }
-
-  false
+  // One that was no use then gets its chance, since it may have turned up. Even a folder loads, so
+  // its copies fail one at a time as read errors, and those count toward wear.
+  io.open(@shelf.image_of(label)) catch e { fail Fault.unloadable(blame_tape(e)) }
 }
 
 // Says what's wrong with a tape, or fails if the error says nothing about what's on it.
 fn blame_tape(e: io.Error) -> Text fails Interrupted | io.Error {
-  match e.reason {
+  match shelf.cause_of(e) {
+    :bad_tape => "{e.reason}"
+    :denied | :busy => fail e
     :canceled => fail Interrupted {}
-    :denied | :busy | :too_many => fail e
-    else => "{e.reason}"
   }
 }

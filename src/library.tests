@@ -1,16 +1,17 @@
 import sim
 import system { FakeDisk, FsError }
 
-fn shelf() -> FakeDisk {
+fn disk_with_tapes() -> FakeDisk {
   var disk = FakeDisk.new()
   for label in ["A", "B", "C"] { disk.write_file("tapes/{label}", "..sky...") }
   disk
 }
 
-with Arm = new_arm(), Fs, Disk, FileInfo, FileControl = shelf()
+with Arm = new_arm(), Fs, Disk, FileInfo, FileControl = disk_with_tapes()
 
 fn new_drive() -> Drive {
-  Drive(Library("tapes", speedup: 1, labels: ["A", "B", "C", "X", "Y", "Z"]))
+  surveyed = shelf.survey("tapes", ["A", "B", "C", "X", "Y", "Z"])
+  Drive(Library { shelf: Frozen.of(surveyed), speedup: 1 })
 }
 
 fn read_from(label: Str, offset: Size, contents: [u8] = "sky") -> List<u8> {

@@ -7,12 +7,13 @@ import settings
 import sockets
 import system
 import tasks
-import ./catalog { Catalog, TapeId }
+import ./catalog
 import ./job { Job }
 import ./library { Library, Speedup }
 import ./outbox { Outbox }
 import ./report
 import ./rows
+import ./shelf
 import ./staging { Staging }
 import ./wear { WornAfter }
 import ./worker { Worker }
@@ -62,14 +63,13 @@ table Ending    | code: u8 {
 }
 
 data CannotStart { message: Text }
-data TapesDenied { errors: List<io.Error> }
 
 // How long a run has to clean up and report after a signal.
 const grace = 30s
 
 fn main() -> u8 {
   // A run that's refused for its tapes has changed nothing on any disk.
-  claim if check_tapes failed _ {
+  claim if shelf.check failed _ {
     not (Staging.open called or Outbox.open called or Worker.run called)
   }
 
@@ -85,8 +85,8 @@ fn recall(options: Options) -> u8 {
   worker = prepare(options) catch e {
     return match e {
       CannotStart(reason) => complain(:not_started, reason.message)
-      TapesDenied(denied) => {
-        for error in denied.errors { _ = complain(:not_started, error.unquoted()) }
+      shelf.Refusal(refusal) => {
+        for reason in refusal.reasons { _ = complain(:not_started, reason) }
         Ending.not_started.code
       }
       io.Error(error) => complain(:not_started, error.unquoted())
@@ -127,15 +127,7 @@ fn read_job(options: Options) -> Job {
 
 fn prepare(options: Options) -> Worker {
   chosen = read_job(options)
-  library = Library(
-    "{options.archive.path()}/tapes",
-    options.speedup,
-    labels_on_site(chosen.catalog, chosen.tapes()),
-  )
-
-  // This comes second, so that an archive that's unmounted meanwhile doesn't look lost.
-  check_tapes(chosen, library)
-
+  checked = shelf.check("{options.archive.path()}/tapes", chosen)
   (staging, outbox) = (
     Staging.open(options.staging.path()),
     Outbox.open(options.out.path()),
@@ -146,49 +138,10 @@ fn prepare(options: Options) -> Worker {
   Worker {
     found: SideTable.filled_by(chosen.shots, shot => outbox.look_for(shot, chosen.catalog)),
     job: Frozen.of(chosen),
-    library,
+    library: Library { shelf: Frozen.of(checked), speedup: options.speedup },
     staging,
     outbox,
   }
-}
-
-// Refuses a run whose tapes are denied, or aren't mounted. It loads none of them, and doesn't look
-// at those that are away.
-fn check_tapes(chosen: Job, library: Library) {
-  images = images_on_site(chosen.catalog, library, chosen.tapes())
-
-  // If the shelf itself is denied, it's named too, since that's what has to be mended.
-  errors = ([library.shelf] + images).filter_map(path => denial_of(path))
-  if not errors.is_empty() { fail TapesDenied { errors } }
-
-  // Without this, an archive that isn't mounted would have every file called lost.
-  _ = io.Folder.open_to_read(library.shelf)
-  expected = images_on_site(chosen.catalog, library, chosen.catalog.all_tapes())
-  if not expected.is_empty() and not expected.any(may_exist) {
-    which = if chosen.catalog.away.is_empty() { "tapes" } else { "tapes that aren't away" }
-    fail CannotStart { message: "{library.shelf.display()} has none of the catalog's {which}" }
-  }
-}
-
-fn images_on_site(archive: Catalog, library: Library, tapes: [TapeId]) -> List<Path> {
-  labels_on_site(archive, tapes).map(label => library.image_of(label))
-}
-
-fn labels_on_site(archive: Catalog, tapes: [TapeId]) -> List<Text> {
-  tapes.filter(tape => not archive.away.has(tape)).map(tape => archive.tapes[tape])
-}
-
-// Any other error is left for whoever comes to use the file.
-fn denial_of(path: Path) -> io.Error? {
-  _ = io.open(path) catch e {
-    return if e.reason is :denied { e } else { none }
-  }
-
-  none
-}
-
-fn may_exist(path: Path) -> Bool {
-  io.exists(path) catch io.Error { reason: :denied, .. } { true }
 }
 
 fn complain(ending: Ending, message: Str) -> u8 {

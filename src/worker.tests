@@ -2,6 +2,7 @@ import random
 import sim
 import system { FakeDisk }
 import ./catalog { FileId }
+import ./shelf { Shelf }
 import ./sketch { job_of, lists_of, random_away, random_sketch }
 
 with Fs, Disk, FileInfo, FileControl = FakeDisk.new()
@@ -29,7 +30,10 @@ fn worker_for(tapes: Str, shots: Str, speedup: Int, away: Str = "") -> Worker {
   Worker {
     found: SideTable.filled_by(job.shots, shot => outbox.look_for(shot, job.catalog)),
     job: Frozen.of(job),
-    library: Library { shelf: "tapes", speedup, bad_from_start: Frozen.of(Set.of(missing)) },
+    library: Library {
+      shelf: Frozen.of(Shelf { folder: "tapes", bad_from_start: Set.of(missing) }),
+      speedup,
+    },
     staging: Staging.open("disk"),
     outbox,
   }
