@@ -12,11 +12,12 @@ import ./copies { Fault, Faults, Loss }
 import ./dispatcher { Dispatcher, DriveId, Request, Swap }
 import ./job { Job, ShotId }
 import ./ledger { Ledger }
-import ./lineup { Lineup }
+import ./lineup { Lineup, ShotOrder }
 import ./report { Blocker, Outcome, Totals, VaultFile }
 import ./risk { Risk }
+import ./setup { Setup }
 import ./spares { Spares }
-import ./wear { Wear, WornAfter }
+import ./wear { Wear }
 
 // Work for a drive. A file that no begun shot needs has no space, so it's read without being kept,
 // just to learn whether it's lost or in the vault.
@@ -174,35 +175,27 @@ pub type Scheduler {
   // A file leaves the disk only by a chore, or when its read fails.
   claim every pub method except [next_chore, read_failed] { keeps_all_on_disk(@files, old @files) }
 
-pub fn Scheduler.new(
-  take job: Frozen<Job>,
-  shots: [ShotId],
-  space: Size,
-  drives: Size,
-  worn_after: WornAfter?,
-) -> Scheduler {
-  claim result.ledger.capacity == space
-  claim result.wear.limit == worn_after
+pub fn Scheduler.new(setup: Setup, drives: Size, shot_order: ShotOrder) -> Scheduler {
+  claim result.ledger.capacity == setup.space
+  claim result.wear.limit == setup.worn_after
   claim every tape: TapeId { result.wear.failures_on(tape) == 0 }
 
+  job = setup.job
   var files = Map<FileId, Progress>()
-  for shot in shots {
+  for shot in setup.shots {
     for file in job.shots[shot].files { files[file] = Progress {} }
   }
 
   Scheduler {
-    ledger: Ledger(space, SideTable.filled_by(job.catalog.files, file => file.size)),
-    lineup: Lineup(job, shots),
-    dispatcher: Dispatcher(drives),
-    wear: Wear(worn_after),
-    spares: Spares(job, shots),
-    files,
     job,
+    ledger: Ledger(setup.space, SideTable.filled_by(job.catalog.files, file => file.size)),
+    lineup: Lineup(job, setup.layout, shot_order),
+    dispatcher: Dispatcher(drives),
+    wear: Wear(setup.worn_after),
+    spares: Spares(job, setup.shots),
+    files,
   }
 }
-
-// Keeps together the shots that share files. This has to come before the first chore.
-pub fn Scheduler.group_by_artwork(edit self) { @lineup.group_by_artwork(@job) }
 
 fn Scheduler.is_finished(self) -> Bool {
   not @is_disk_busy

@@ -2,8 +2,10 @@
 // that it's told to do against the rules in NOTES.md. It keeps its own record of the world.
 import random
 import ./sketch { job_of, random_away, random_sketch }
+import ./wear { WornAfter }
 
 type Referee {
+  setup: Setup,
   scheduler: Scheduler,
   job: Job,
   space: Size,
@@ -26,9 +28,10 @@ type Referee {
 }
 
 fn Referee.new(take job: Job, space: Size, drives: Size, worn_after: WornAfter? = none) -> Referee {
-  scheduler = Scheduler(Frozen.of(job), job.shot_ids(), space, drives, worn_after)
+  setup = Setup(Frozen.of(job), job.shot_ids(), space, worn_after)
   Referee {
-    scheduler,
+    scheduler: Scheduler(setup, drives, :by_tapes),
+    setup,
     job,
     space,
     worn_after,
@@ -204,7 +207,7 @@ fn Referee.play(edit self, pick: fn(Size) -> Size) {
 
 // Plays in either of the lineup's orders, with the players taking their steps at random.
 fn Referee.play_at_random(edit self, edit rng: random.Rng) {
-  if rng.below(2) == 0 { @scheduler.group_by_artwork() }
+  if rng.below(2) == 0 { @scheduler = Scheduler(@setup, @orders.size, :by_artwork) }
   @play(players => rng.below(players))
 }
 

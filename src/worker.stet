@@ -11,6 +11,7 @@ import ./outbox { Found, Outbox }
 import ./rehearsal
 import ./report { Blocker, Outcome, Summary }
 import ./scheduler { Chore, Read, Scheduler }
+import ./setup { Setup }
 import ./staging { Staging }
 import ./wear { WornAfter }
 
@@ -43,18 +44,16 @@ pub data Worker {
 // Works until every shot is delivered, waiting or blocked, or until a disk fails, a tape is denied,
 // busy or gone, or the task is canceled.
 pub fn Worker.run(self, space: Size, drives: Int, worn_after: WornAfter? = none) -> Summary {
-  claim before Scheduler.new(_, _, given, _, limit) { given == space and limit == worn_after }
+  claim before Scheduler.new(given, _, _) {
+    given.space == space and given.worn_after == worn_after
+  }
+
   claim any Scheduler.worn_tapes(_) returned worn { result.worn == worn }
 
   wanted = @job.shot_ids().filter(shot => @found[shot] is :nothing)
   busy_drives = min(drives, @job.catalog.tapes.size)  // Any others would stay empty.
-  var scheduler = Scheduler(@job, wanted, space, busy_drives, worn_after)
-  if @job.count_shots_by_file(wanted).items.any(count => count > 1) {
-    on_one_drive = Scheduler(@job, wanted, space, 1, worn_after)
-    if rehearsal.favors_grouping(scheduler, busy_drives, on_one_drive) {
-      scheduler.group_by_artwork()
-    }
-  }
+  setup = Setup(@job, wanted, space, worn_after)
+  scheduler = Scheduler(setup, busy_drives, rehearsal.choose_order(setup, busy_drives))
 
   with Schedule = take scheduler, Arm = library.new_arm() {
     for found in @found.items {
