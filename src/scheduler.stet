@@ -145,7 +145,15 @@ pub type Scheduler {
     if @dispatcher.is_queued(request) { is_least_worn(@job, @files, request, @wear, @unloadable) }
   }
 
-  claim every method { keeps_all_faults(@files, old @files) }
+  // A copy that has failed stays failed.
+  claim every method {
+    every file: FileId {
+      every at: Location {
+        if has_failed(old @files, file, at) { has_failed(@files, file, at) }
+      }
+    }
+  }
+
   claim every method { identical(@job, old @job) }
 
   // Only a failed read wears a tape.

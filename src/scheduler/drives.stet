@@ -63,7 +63,7 @@ pub fn Scheduler.load_failed(edit self, drive: DriveId, tape: TapeId, fault: Fau
 
   @unloadable[tape] = fault
   @lineup.set_active(tape, false)
-  @lineup.demote(@job, tape, @risk_of(tape))
+  @lineup.demote(@job, tape, risk.unloadable)
   @requeue(@dispatcher.abandon_tape(drive, tape))
 }
 
@@ -118,7 +118,7 @@ pub fn Scheduler.read_failed(edit self, read: Read, fault: Fault) {
   tape = read.location.tape
   var withdrawn = List<Request>()
   if @wear.count_failure(tape) {
-    @lineup.demote(@job, tape, @risk_of(tape))
+    @lineup.demote(@job, tape, risk.worn(@wear.level_of(tape)))
     withdrawn = @dispatcher.withdraw(tape)
   }
 

@@ -10,14 +10,6 @@ spec fn has_failed(files: Map<FileId, Progress>, file: FileId, location: Locatio
   files.get(file) is some(progress) and progress.faults.has(location)
 }
 
-spec fn keeps_all_faults(files: Map<FileId, Progress>, earlier: Map<FileId, Progress>) -> Bool {
-  every file: FileId {
-    every at: Location {
-      if has_failed(earlier, file, at) { has_failed(files, file, at) }
-    }
-  }
-}
-
 spec fn copy_in_hand(state: FileState) -> Location? {
   match state {
     :queued(location) => location
