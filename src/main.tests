@@ -32,32 +32,56 @@ fn damage(tape: Str, file: Str) {
   write_file("archive/tapes/{tape}", image.replace(file, "?".repeat(file.size)))
 }
 
+fn send_away(tapes: Str) { write_file("archive/vault.csv", sketch.vault_list_of(tapes)) }
+
+// Changes the machine's files in ways that `write_file` can't.
+fn on_machine(change: fn() fails io.Error) {
+  main_host().run_function(() => change() catch e { panic("{e}") })
+}
+
+fn set_mode(path: Path, mode: Int) { on_machine(() => file_details.chmod(path, mode)) }
+
+fn move(from: Path, to: Path) { on_machine(() => io.rename(from, to)) }
+
+fn make_link(path: Path, to: Path) { on_machine(() => file_details.make_symlink(to, path)) }
+
 type Denial = unreadable | linked_out | linked_out_to_nothing | cannot_be_looked_up
 
 fn deny(tape: Str, how: Denial) {
   image: Path = "archive/tapes/{tape}"
-  main_host().run_function(() => {
-    {
-      match how {
-        :unreadable => file_details.chmod(image, 0o000)
-        :linked_out | :linked_out_to_nothing => {
-          io.rename(image, "moved")
-          file_details.make_symlink(
-            if how is :linked_out { "../../moved" } else { "../gone" },
-            image,
-          )
-        }
-        :cannot_be_looked_up => main_host().edit_disk(disk => disk.denied.push(image.display()))
-      }
-    } catch e {
-      panic("{e}")
+  match how {
+    :unreadable => set_mode(image, 0o000)
+    :linked_out | :linked_out_to_nothing => {
+      move(image, "moved")
+      make_link(image, to: if how is :linked_out { "../../moved" } else { "../gone" })
     }
-  })
+    :cannot_be_looked_up => main_host().edit_disk(disk => disk.denied.push(image.display()))
+  }
 }
 
 fn files_in(folder: Str) -> List<Text> {
   paths = main_host().edit_disk(disk => disk.files.keys())
   paths.filter(path => path.starts_with("{folder}/")).sorted()
+}
+
+// The report of a run with one drive, which has to end with this code.
+fn report_with(options: Str, exit_code: Int = 0) -> Text {
+  result = run_command("{command} --drives 1 {options}")
+  expect result.exit_code == exit_code
+  result.stdout
+}
+
+// The shots or tapes on the report's lines that start with this word.
+fn named_in(text: Str, word: Str) -> List<Text> {
+  text.lines().filter_map(line => "{(try line.strip_prefix("{word} ")).cut(':').0}")
+}
+
+// A run names just these paths in the archive as denied, and doesn't even try to change the disk.
+fn expect_refusal(paths: [Text]) {
+  changes = main_host().edit_disk(disk => disk.changes_tried)
+  stderr = paths.map(path => "recall: archive/{path}: access is denied\n").join("")
+  expect run_command("{command} --space 100") == CommandResult { exit_code: 2, stderr }
+  expect main_host().edit_disk(disk => disk.changes_tried) == changes
 }
 
 test "shots that share artwork are restored through a disk too small for both" with scenarios {
@@ -158,14 +182,6 @@ test "tapes that aren't mounted aren't called lost" with scenarios {
   })
 }
 
-// A run names just these paths in the archive as denied, and doesn't even try to change the disk.
-fn expect_refusal(paths: [Text]) {
-  changes = main_host().edit_disk(disk => disk.changes_tried)
-  stderr = paths.map(path => "recall: archive/{path}: access is denied\n").join("")
-  expect run_command("{command} --space 100") == CommandResult { exit_code: 2, stderr }
-  expect main_host().edit_disk(disk => disk.changes_tried) == changes
-}
-
 test "a tape that's unreadable, or linked out of tapes/, has the run refused" with scenarios {
   with_archive("BG01: sky; CEL01: mio", "c1: sky mio", () => {
     deny("CEL01", each(Denial.all))
@@ -220,8 +236,7 @@ test "an archive whose only tape is denied isn't taken for one with no tapes" wi
 
 test "if tapes/ itself is denied, it's named before its tapes" with scenarios {
   with_archive("A: a; B: b; C: c", "c1: c a", () => {
-    main_host()
-      .run_function(() => file_details.chmod("archive/tapes", 0o000) catch e { panic("{e}") })
+    set_mode("archive/tapes", 0o000)
     expect_refusal(["tapes", "tapes/A", "tapes/C"])
   })
 }
@@ -398,7 +413,7 @@ test "a tape that's denied during a run stops it, and the next run finishes" wit
     expect files_in("disk").is_empty() and files_in("out") == ["out/c1/a1"]
 
     main_host().edit_disk(disk => disk.denied = [])
-    main_host().run_function(() => io.remove("archive/tapes/B") catch e { panic("{e}") })
+    on_machine(() => io.remove("archive/tapes/B"))
     write_file("archive/tapes/B", "b")
     again = run_command("{command} --space 1K")
     expect again.exit_code == 0 and again.stdout.starts_with("already delivered c1\ndelivered c2\n")
@@ -436,17 +451,10 @@ test "whatever fails, no shot is half delivered, and another run finishes the jo
   })
 }
 
-// The report of a run with one drive, in which some shot is blocked.
-fn blocked_report(space: Int) -> Text {
-  result = run_command("{command} --space {space} --drives 1")
-  expect result.exit_code == 1
-  result.stdout
-}
-
 test "a missing tape fails its copies, and the run goes on" with scenarios {
   with_archive("A: sky; B: cel", "c1: sky; c2: cel", () => {
     remove_file("archive/tapes/A")
-    expect blocked_report(space: 100) == """
+    expect report_with("--space 100", exit_code: 1) == """
       blocked c1
         lost: sky
           A at 0: the tape won't load (no such file or folder)
@@ -469,7 +477,7 @@ test "a missing tape's copy counts as failed once its duplicate has failed too" 
   with_archive("A: sky ren; B: sky ren", "c1: sky; c2: ren", () => {
     remove_file("archive/tapes/A")
     write_file("archive/tapes/B", "skyre")
-    expect blocked_report(space: 100) == """
+    expect report_with("--space 100", exit_code: 1) == """
       delivered c1
       blocked c2
         lost: ren
@@ -554,7 +562,7 @@ test "an archive whose one tape is missing is refused" with scenarios {
 test "a begun shot that loses a file frees its space for the next" with scenarios {
   with_archive("A: sky cel cat", "c1: sky cel; c2: sky cat", () => {
     damage("A", "cel")
-    expect blocked_report(space: 6) == """
+    expect report_with("--space 6", exit_code: 1) == """
       blocked c1
         lost: cel
           A at 3: wrong checksum
@@ -569,7 +577,7 @@ test "a shot that's too large is blocked, and all its files are still read" with
   with_archive("A: sky; B: cel", "c1: sky cel", () => {
     damage("A", "sky")
     damage("B", "cel")
-    expect blocked_report(space: 5) == """
+    expect report_with("--space 5", exit_code: 1) == """
       blocked c1
         lost: sky
           A at 0: wrong checksum
@@ -587,12 +595,12 @@ test "a retouched file's original is listed as lost only if another shot reads i
     damage("A", "sky")
     write_file("out/c1/sky", "retouched")
     taken = "blocked c1\n  name taken: the output folder has something else by this name\n"
-    expect blocked_report(space: 100)
+    expect report_with("--space 100", exit_code: 1)
       == "{taken}0 of 1 shot delivered, 0 tape loads, 0 failed copies\n"
 
     write_file("shots.csv", sketch.shot_list_of("c1: sky; c2: sky"))
     lost = "  lost: sky\n    A at 0: wrong checksum\n"
-    expect blocked_report(space: 100)
+    expect report_with("--space 100", exit_code: 1)
       == "{taken}{lost}blocked c2\n{lost}0 of 2 shots delivered, 1 tape load, 1 failed copy\n"
   })
 }
@@ -628,9 +636,7 @@ test "a vault.csv that can't be read isn't taken for an empty vault" with scenar
       0 => write_file("archive/vault.csv/tape", "")
       1 => write_file("archive/vault.csv", [u8(0xff)])
       2 => main_host().edit_disk(disk => disk.denied.push("archive/vault.csv"))
-      else => main_host().run_function(() => {
-        file_details.make_symlink("gone", "archive/vault.csv") catch e { panic("{e}") }
-      })
+      else => make_link("archive/vault.csv", to: "gone")
     }
 
     changes = main_host().edit_disk(disk => disk.changes_tried)
@@ -640,21 +646,12 @@ test "a vault.csv that can't be read isn't taken for an empty vault" with scenar
   })
 }
 
-fn send_away(tapes: Str) { write_file("archive/vault.csv", sketch.vault_list_of(tapes)) }
-
-// The report of a run with one drive, in which some shot waits and none is blocked.
-fn waiting_report(space: Int) -> Text {
-  result = run_command("{command} --space {space} --drives 1")
-  expect result.exit_code == 4
-  result.stdout
-}
-
 test "a shot waits for a duplicate that's away, and is delivered once it's back" with scenarios {
   with_archive("A: sky cel cat; V: sky", "c1: sky cel; c2: cel cat", () => {
     damage("A", "sky")
     remove_file("archive/tapes/V")
     send_away("V")
-    expect waiting_report(space: 6) == """
+    expect report_with("--space 6", exit_code: 4) == """
       waiting c1
         in the vault: sky
           A at 0: wrong checksum
@@ -678,7 +675,7 @@ test "a blocked shot's files in the vault come after its lost ones" with scenari
   with_archive("A: cel; V: sky; W: cat", "c1: sky cel fog cat; c2: cat", () => {
     damage("A", "cel")
     send_away("V W")
-    expect blocked_report(space: 6) == """
+    expect report_with("--space 6", exit_code: 1) == """
       blocked c1
         not cataloged: fog
         lost: cel
@@ -704,7 +701,7 @@ test "a waiting shot's other files are read, but no away tape is, even if it's t
     damage("A", "cel")
     remove_file("archive/tapes/B")
     send_away("V W")
-    expect waiting_report(space: 100) == """
+    expect report_with("--space 100", exit_code: 4) == """
       waiting c1
         in the vault: sky
           V at 0: away
@@ -728,7 +725,7 @@ test "a shot that's in the output folder never waits, and lists what a lost file
     write_file("out/c1/sky", "sky")
     write_file("out/c2/cel", "retouched")
     send_away("V")
-    expect blocked_report(space: 100) == """
+    expect report_with("--space 100", exit_code: 1) == """
       already delivered c1
       blocked c2
         name taken: the output folder has something else by this name
@@ -741,7 +738,7 @@ test "a shot that's in the output folder never waits, and lists what a lost file
 
     // The retouched file's original is listed under both once another shot needs it.
     write_file("shots.csv", sketch.shot_list_of("c2: cel cat; c4: cel"))
-    expect blocked_report(space: 100).count("  in the vault: cel\n") == 2
+    expect report_with("--space 100", exit_code: 1).count("  in the vault: cel\n") == 2
   })
 }
 
@@ -797,7 +794,8 @@ test "if all the tapes are away the run goes ahead, so long as tapes/ exists" wi
       == CommandResult { exit_code: 2, stderr: "recall: archive/tapes: no such file or folder\n" }
 
     main_host().edit_disk(disk => disk.folders["archive/tapes"] = true)
-    expect waiting_report(space: 100).ends_with(" 1 waiting, 0 tape loads, 0 failed copies\n")
+    expect report_with("--space 100", exit_code: 4)
+      .ends_with(" 1 waiting, 0 tape loads, 0 failed copies\n")
   })
 }
 
@@ -805,7 +803,7 @@ test "the fullest tape isn't fetched if the others that are needed have its file
   tapes = "Z: sky cel cat; M: sky cel sea sun; Y: sea sun oak; B: oak"
   with_archive(tapes, "c1: sky cel cat sea; c2: oak sun", () => {
     send_away("B M Y Z M")
-    expect waiting_report(space: 100) == """
+    expect report_with("--space 100", exit_code: 4) == """
       waiting c1
         in the vault: sky
           Z at 0: away
@@ -831,11 +829,6 @@ test "the fullest tape isn't fetched if the others that are needed have its file
 
       """
   })
-}
-
-// The shots or tapes on the report's lines that start with this word.
-fn named_in(text: Str, word: Str) -> List<Text> {
-  text.lines().filter_map(line => "{(try line.strip_prefix("{word} ")).cut(':').0}")
 }
 
 test "one trip to the vault delivers every shot that was waiting" (seed: u32) with scenarios {
@@ -869,13 +862,6 @@ test "--worn-after takes only a whole number, 1 or more" with scenarios {
   })
 }
 
-// The report of a run with one drive, which has to end with this code.
-fn report_with(options: Str, exit_code: Int = 0) -> Text {
-  result = run_command("{command} --drives 1 {options}")
-  expect result.exit_code == exit_code
-  result.stdout
-}
-
 test "each tape's failed reads are counted apart, and afresh in each run" with scenarios {
   with_archive("A: sky ren; B: sky ren; C: mio sea; D: mio sea", "c1: sky ren; c2: mio sea", () => {
     damage("A", "sky")
@@ -883,7 +869,7 @@ test "each tape's failed reads are counted apart, and afresh in each run" with s
     for _ in 0..2 {
       expect report_with("--space 100 --worn-after 2")
         == "delivered c1\ndelivered c2\n2 of 2 shots delivered, 4 tape loads, 2 failed copies\n"
-      main_host().run_function(() => io.remove_tree("out") catch e { panic("{e}") })
+      on_machine(() => io.remove_tree("out"))
     }
   })
 }
@@ -1019,7 +1005,7 @@ test "a spreadsheet's empty rows are skipped in all three files" with scenarios 
     write_file("archive/catalog.csv", "{listed},,,,\n")
     write_file("shots.csv", "shot,file\r\nc1,sky\r\n,\r\nc2,ren\r\nc3,mio\r\n,\r\n,\r\n")
     write_file("archive/vault.csv", "tape,box\n,\nV,12\n")
-    expect waiting_report(space: 100) == """
+    expect report_with("--space 100", exit_code: 4) == """
       delivered c1
       delivered c2
       waiting c3
@@ -1045,17 +1031,13 @@ test "a row with anything in it is still judged, under its true line number" wit
   })
 }
 
-fn set_mode(path: Path, mode: Int) {
-  main_host().run_function(() => file_details.chmod(path, mode) catch e { panic("{e}") })
-}
-
 test "a shot that can't be read is blocked and left alone, and the others are restored"
     with scenarios {
   with_archive("A: f1 f2 f3", "c1: f1; c2: f2; c3: f3", () => {
     write_file("out/c1/f1", "f1")
     private: Path = if each(true, false) { "out/c1" } else { "out/c1/f1" }
     set_mode(private, 0o000)
-    expect blocked_report(space: 100) == """
+    expect report_with("--space 100", exit_code: 1) == """
       blocked c1
         name taken: the output folder has something else by this name
       delivered c2
@@ -1084,10 +1066,6 @@ test "an output folder that's denied still has the run refused" with scenarios {
       and result.stdout == ""
       and result.stderr.ends_with(": access is denied\n")
   })
-}
-
-fn move(from: Path, to: Path) {
-  main_host().run_function(() => io.rename(from, to) catch e { panic("{e}") })
 }
 
 test "a tape that goes away during a run stops it, and the next run finishes" with scenarios {
@@ -1125,15 +1103,11 @@ test "whenever and however tapes go away, only those missing from the start fail
     }
 
     move(gone, "elsewhere")
-    main_host().run_function(() => {
-      match rng.below(3) {
-        0 => io.make_folders(gone)
-        1 => file_details.make_symlink("nothing", gone)
-        else => {}
-      } catch e {
-        panic("{e}")
-      }
-    })
+    match rng.below(3) {
+      0 => on_machine(() => io.make_folders(gone))
+      1 => make_link(gone, to: "nothing")
+      else => {}
+    }
 
     if process.wait_for_exit(1h) == 3 {
       expect process.stderr().lines().last() is some(line)
@@ -1148,7 +1122,7 @@ test "whenever and however tapes go away, only those missing from the start fail
       .lines()
       .all(line => not line.contains("won't load") or line.contains(": n0: "))
 
-    main_host().run_function(() => io.remove(gone) catch e { panic("{e}") })
+    on_machine(() => io.remove(gone))
     move("elsewhere", gone)
     _ = run_command(options)
     readable = sketch.lists_of(tapes)[1..].flat_map(((_, files)) => files)
