@@ -1,8 +1,7 @@
-// These tests run the real main on a simulated machine.
-import codec
+// Helpers that run the real main on a simulated machine. The tests that use them are in runs/, with
+// a file for each subject.
 import file_details
 import random
-import sha256
 import sim
 import sockets { FakeSignals }
 import system { FakeDisk, FakeEnv }
@@ -12,10 +11,10 @@ import server/scenarios {
 }
 import ./sketch
 
-const command = "archive shots.csv --staging disk --out out"
+pub const command = "archive shots.csv --staging disk --out out"
 
 // Runs a scene on a machine with these tapes and shots, which are written as in sketch.tests.
-fn with_archive(tapes: Str, shots: Str, scene: fn()) {
+pub fn with_archive(tapes: Str, shots: Str, scene: fn()) {
   scenarios.run(main, autostart: false, () => {
     write_file("archive/catalog.csv", sketch.catalog_of(tapes))
     write_file("shots.csv", sketch.shot_list_of(shots))
@@ -27,27 +26,27 @@ fn with_archive(tapes: Str, shots: Str, scene: fn()) {
   })
 }
 
-fn damage(tape: Str, file: Str) {
+pub fn damage(tape: Str, file: Str) {
   image = read_file("archive/tapes/{tape}") else panic("there's no such tape")
   write_file("archive/tapes/{tape}", image.replace(file, "?".repeat(file.size)))
 }
 
-fn send_away(tapes: Str) { write_file("archive/vault.csv", sketch.vault_list_of(tapes)) }
+pub fn send_away(tapes: Str) { write_file("archive/vault.csv", sketch.vault_list_of(tapes)) }
 
 // Changes the machine's files in ways that `write_file` can't.
-fn on_machine(change: fn() fails io.Error) {
+pub fn on_machine(change: fn() fails io.Error) {
   main_host().run_function(() => change() catch e { panic("{e}") })
 }
 
-fn set_mode(path: Path, mode: Int) { on_machine(() => file_details.chmod(path, mode)) }
+pub fn set_mode(path: Path, mode: Int) { on_machine(() => file_details.chmod(path, mode)) }
 
-fn move(from: Path, to: Path) { on_machine(() => io.rename(from, to)) }
+pub fn move(from: Path, to: Path) { on_machine(() => io.rename(from, to)) }
 
-fn make_link(path: Path, to: Path) { on_machine(() => file_details.make_symlink(to, path)) }
+pub fn make_link(path: Path, to: Path) { on_machine(() => file_details.make_symlink(to, path)) }
 
-type Denial = unreadable | linked_out | linked_out_to_nothing | cannot_be_looked_up
+pub type Denial = unreadable | linked_out | linked_out_to_nothing | cannot_be_looked_up
 
-fn deny(tape: Str, how: Denial) {
+pub fn deny(tape: Str, how: Denial) {
   image: Path = "archive/tapes/{tape}"
   match how {
     :unreadable => set_mode(image, 0o000)
@@ -59,20 +58,20 @@ fn deny(tape: Str, how: Denial) {
   }
 }
 
-fn files_in(folder: Str) -> List<Text> {
+pub fn files_in(folder: Str) -> List<Text> {
   paths = main_host().edit_disk(disk => disk.files.keys())
   paths.filter(path => path.starts_with("{folder}/")).sorted()
 }
 
 // The report of a run with one drive, which has to end with this code.
-fn report_with(options: Str, exit_code: Int = 0) -> Text {
+pub fn report_with(options: Str, exit_code: Int = 0) -> Text {
   result = run_command("{command} --drives 1 {options}")
   expect result.exit_code == exit_code
   result.stdout
 }
 
 // The shots or tapes on the report's lines that start with this word.
-fn named_in(text: Str, word: Str) -> List<Text> {
+pub fn named_in(text: Str, word: Str) -> List<Text> {
   text.lines().filter_map(line => "{(try line.strip_prefix("{word} ")).cut(':').0}")
 }
 
@@ -82,86 +81,6 @@ fn expect_refusal(paths: [Text]) {
   stderr = paths.map(path => "recall: archive/{path}: access is denied\n").join("")
   expect run_command("{command} --space 100") == CommandResult { exit_code: 2, stderr }
   expect main_host().edit_disk(disk => disk.changes_tried) == changes
-}
-
-test "shots that share artwork are restored through a disk too small for both" with scenarios {
-  with_archive("A: bg/sky; B: hero; C: foes", "c1: bg/sky hero; c2: bg/sky foes", () => {
-    result = run_command("{command} --space 10 --drives 2")
-    expect result.exit_code == 0
-    expect result.stdout
-      == "delivered c1\ndelivered c2\n2 of 2 shots delivered, 3 tape loads, 0 failed copies\n"
-    expect files_in("out") == ["out/c1/bg/sky", "out/c1/hero", "out/c2/bg/sky", "out/c2/foes"]
-    expect read_file("out/c2/bg/sky") == "bg/sky"
-    expect files_in("disk").is_empty()
-  })
-}
-
-test "duplicates save what they can, and the report names all that's missing" with scenarios {
-  tapes = "A: sky sea hero foe; B: sky sea hero; C: sea"
-  with_archive(tapes, "c1: sky hero; c2: sky sea foe; c3: moon sky; c4: sky hero sea", () => {
-    for file in ["sky", "sea", "foe"] { damage("A", file) }
-    write_file("archive/tapes/B", "skyse")
-    remove_file("archive/tapes/C")
-
-    result = run_command("{command} --space 9 --drives 3")
-    expect result.exit_code == 1
-    expect result.stdout == """
-      delivered c1
-      blocked c2
-        lost: sea
-          A at 3: wrong checksum
-          B at 3: the tape ends too soon
-          C at 0: the tape won't load (no such file or folder)
-        lost: foe
-          A at 10: wrong checksum
-      blocked c3
-        not cataloged: moon
-      blocked c4
-        lost: sea
-          A at 3: wrong checksum
-          B at 3: the tape ends too soon
-          C at 0: the tape won't load (no such file or folder)
-        too large: needs 10 bytes of staging space
-      1 of 4 shots delivered, 3 tape loads, 5 failed copies
-
-      """
-    expect files_in("out") == ["out/c1/hero", "out/c1/sky"] and read_file("out/c1/sky") == "sky"
-    expect files_in("disk").is_empty()
-  })
-}
-
-test "the drives work at the same time, but wait for the one arm" with scenarios {
-  with_archive("A: a; B: b; C: c; D: d", "c1: a b c d", () => {
-    process = scenarios.start_command("{command} --space 1K --speedup 1")
-
-    // That's four trips of the arm, and then the last tape's threading.
-    expect process.wait_for_exit(54s) is none
-    expect process.wait_for_exit(2s) == 0
-  })
-}
-
-test "a run that can't start says why, and changes nothing" with scenarios {
-  with_archive("A: a", "c1: a", () => {
-    for options in ["", "--space lots", "--space 1 --drives 0", "--space 1 --speedup 0"] {
-      expect run_command("{command} {options}").exit_code == 2
-    }
-
-    write_file("bare/catalog.csv", sketch.catalog_of("A: a"))
-    expect run_command("{command.replace("archive", "bare")} --space 1")
-      == CommandResult { exit_code: 2, stderr: "recall: bare/tapes: no such file or folder\n" }
-
-    write_file("shots.csv", "shot,drawing\n")
-    expect run_command("{command} --space 1") == CommandResult {
-      exit_code: 2,
-      stderr: "recall: shots.csv: line 1: there's no column called file\n",
-    }
-
-    write_file("archive/catalog.csv", "\"file")
-    broken = run_command("{command} --space 1")
-    expect broken.exit_code == 2 and broken.stderr.starts_with("recall: archive/catalog.csv: ")
-
-    expect not main_host().edit_disk(disk => disk.is_folder("out") or disk.is_folder("disk"))
-  })
 }
 
 test "tapes that aren't mounted aren't called lost" with scenarios {
@@ -243,13 +162,6 @@ test "if tapes/ itself is denied, it's named before its tapes" with scenarios {
 
 expect ["1KB", "500MB", "2GB", "2GiB"].map(size => Space.read(size)?.bytes else 0)
   == [1000, 500_000_000, 2_000_000_000, 2 << 30]
-
-test "an empty shot list loads no tape" with scenarios {
-  with_archive("A: a", "", () => {
-    expect run_command("{command} --space 1")
-      == CommandResult { stdout: "0 of 0 shots delivered, 0 tape loads, 0 failed copies\n" }
-  })
-}
 
 test "a second run restores only what's missing, and leaves an edited shot alone" with scenarios {
   with_archive("A: a; B: b; C: c", "c1: a; c2: b; c3: c", () => {
@@ -505,49 +417,6 @@ test "an image that's a folder from the start loads, and its read errors wear it
   })
 }
 
-test "a duplicate on the same tape, an empty file and a repeated row need one load" with scenarios {
-  with_archive("A: 背景/空.tga cel 背景/空.tga", "c1: 背景/空.tga cel memo cel", () => {
-    listed = read_file("archive/catalog.csv") else panic("there's no catalog")
-    write_file("archive/catalog.csv", "{listed}memo,0,{codec.hex(sha256.sha256(""))},A,17\n")
-    write_file("archive/tapes/A", "{"?".repeat(14)}cel背景/空.tga")
-    expect report_with("--space 17")
-      == "delivered c1\n1 of 1 shot delivered, 1 tape load, 1 failed copy\n"
-    expect read_file("out/c1/背景/空.tga") == "背景/空.tga" and read_file("out/c1/memo") == ""
-  })
-}
-
-test "copies of a file that differ in size have the run refused" with scenarios {
-  with_archive("A: sky", "c1: sky", () => {
-    larger = "sky,4,{codec.hex(sha256.sha256("sky"))},B,0\n"
-    write_file("archive/catalog.csv", sketch.catalog_of("A: sky") + larger)
-    result = run_command("{command} --space 100")
-    expect result.exit_code == 2 and result.stdout == "" and result.stderr.contains("line 3")
-  })
-}
-
-test "a shot may need more tapes than there are drives, and each is loaded once" with scenarios {
-  tapes = "A: sky; B: ren; C: mio; D: sea; E: inn"
-  with_archive(tapes, "c1: sky ren mio sea inn; c2: inn sky", () => {
-    result = run_command("{command} --space 1KB")
-    expect result.exit_code == 0
-    expect result.stdout
-      == "delivered c1\ndelivered c2\n2 of 2 shots delivered, 5 tape loads, 0 failed copies\n"
-  })
-}
-
-test "backgrounds are read again if their tape can stay loaded beside each episode's"
-    with scenarios {
-  shots = """
-    c1: forest a; c2: harbor b; c3: forest c; c4: harbor d;
-    c5: forest e; c6: harbor f; c7: forest g; c8: harbor h
-    """
-  with_archive("BG: forest harbor; E1: a b c d; E2: e f g h", shots, () => {
-    result = run_command("{command} --space 10 --drives 2")
-    expect result.exit_code == 0
-    expect result.stdout.ends_with("8 of 8 shots delivered, 3 tape loads, 0 failed copies\n")
-  })
-}
-
 test "an archive whose one tape is missing is refused" with scenarios {
   with_archive("A: sky", "c1: sky", () => {
     write_file("archive/tapes/OTHER", "sky")
@@ -556,37 +425,6 @@ test "an archive whose one tape is missing is refused" with scenarios {
       exit_code: 2,
       stderr: "recall: archive/tapes has none of the catalog's tapes\n",
     }
-  })
-}
-
-test "a begun shot that loses a file frees its space for the next" with scenarios {
-  with_archive("A: sky cel cat", "c1: sky cel; c2: sky cat", () => {
-    damage("A", "cel")
-    expect report_with("--space 6", exit_code: 1) == """
-      blocked c1
-        lost: cel
-          A at 3: wrong checksum
-      delivered c2
-      1 of 2 shots delivered, 1 tape load, 1 failed copy
-
-      """
-  })
-}
-
-test "a shot that's too large is blocked, and all its files are still read" with scenarios {
-  with_archive("A: sky; B: cel", "c1: sky cel", () => {
-    damage("A", "sky")
-    damage("B", "cel")
-    expect report_with("--space 5", exit_code: 1) == """
-      blocked c1
-        lost: sky
-          A at 0: wrong checksum
-        lost: cel
-          B at 0: wrong checksum
-        too large: needs 6 bytes of staging space
-      0 of 1 shot delivered, 2 tape loads, 2 failed copies
-
-      """
   })
 }
 
@@ -612,37 +450,6 @@ test "a shot that the output folder can't hold stops the run, which names the fi
     expect result.exit_code == 3 and result.stderr.contains("recall: out/.recall-partial/Sky: ")
     expect result.stdout == "unfinished c1\n0 of 1 shot delivered, 1 tape load, 0 failed copies\n"
     expect files_in("out").is_empty()
-  })
-}
-
-test "a mistake in vault.csv has the run refused" with scenarios {
-  with_archive("A: sky; V01: sky", "c1: sky", () => {
-    (list, mistake) = each(
-      ("tape\nVO1\n", "line 2: VO1 isn't in the catalog"),
-      ("tape\nV01\nv01\n", "line 3: v01 isn't in the catalog"),
-      ("V01\n", "line 1: there's no column called tape"),
-      ("", "line 1: there's no column called tape"),
-    )
-
-    write_file("archive/vault.csv", list)
-    expect run_command("{command} --space 100")
-      == CommandResult { exit_code: 2, stderr: "recall: archive/vault.csv: {mistake}\n" }
-  })
-}
-
-test "a vault.csv that can't be read isn't taken for an empty vault" with scenarios {
-  with_archive("A: sky", "c1: sky", () => {
-    match each(0..4) {
-      0 => write_file("archive/vault.csv/tape", "")
-      1 => write_file("archive/vault.csv", [u8(0xff)])
-      2 => main_host().edit_disk(disk => disk.denied.push("archive/vault.csv"))
-      else => make_link("archive/vault.csv", to: "gone")
-    }
-
-    changes = main_host().edit_disk(disk => disk.changes_tried)
-    result = run_command("{command} --space 100")
-    expect result.exit_code == 2 and result.stderr.starts_with("recall: archive/vault.csv: ")
-    expect main_host().edit_disk(disk => disk.changes_tried) == changes
   })
 }
 
@@ -852,16 +659,6 @@ test "one trip to the vault delivers every shot that was waiting" (seed: u32) wi
   })
 }
 
-test "--worn-after takes only a whole number, 1 or more" with scenarios {
-  with_archive("A: sky", "c1: sky", () => {
-    value = each("0", "-1", "1.5", "two", "99999999999999999999", "")
-    result = run_command("{command} --space 100 --worn-after {value}")
-    expect result.exit_code == 2 and result.stdout == "" and result.stderr.contains("worn-after")
-    expect result.stderr.replace("worn-after", "drives")
-      == run_command("{command} --space 100 --drives {value}").stderr
-  })
-}
-
 test "each tape's failed reads are counted apart, and afresh in each run" with scenarios {
   with_archive("A: sky ren; B: sky ren; C: mio sea; D: mio sea", "c1: sky ren; c2: mio sea", () => {
     damage("A", "sky")
@@ -996,38 +793,6 @@ test "a worn tape's files don't turn to a tape that's known not to load" with sc
       2 of 3 shots delivered, 2 tape loads, 2 failed copies
 
       """
-  })
-}
-
-test "a spreadsheet's empty rows are skipped in all three files" with scenarios {
-  with_archive("A: sky ren", "", () => {
-    listed = sketch.catalog_of("A: sky ren; V: mio").replace("\nren", "\n,,,,\nren")
-    write_file("archive/catalog.csv", "{listed},,,,\n")
-    write_file("shots.csv", "shot,file\r\nc1,sky\r\n,\r\nc2,ren\r\nc3,mio\r\n,\r\n,\r\n")
-    write_file("archive/vault.csv", "tape,box\n,\nV,12\n")
-    expect report_with("--space 100", exit_code: 4) == """
-      delivered c1
-      delivered c2
-      waiting c3
-        in the vault: mio
-          V at 0: away
-      fetch V: 1 file for 1 shot
-      2 of 3 shots delivered, 1 waiting, 1 tape load, 0 failed copies
-
-      """
-  })
-}
-
-test "a row with anything in it is still judged, under its true line number" with scenarios {
-  with_archive("A: sky ren", "", () => {
-    (list, line) =
-      each(("shot,file\nc1,sky\n,\n,\n,ren\n", 5), ("shot,file,note\n,,\nc1,sky,\n,,retake\n", 4))
-
-    write_file("shots.csv", list)
-    result = run_command("{command} --space 100")
-    expect result.exit_code == 2 and result.stdout == ""
-    expect result.stderr
-      == "recall: shots.csv: shot: must be a name with no slash or leading dot, on line {line}\n"
   })
 }
 
@@ -1173,38 +938,5 @@ test "a worn tape is read even if a duplicate is away, or the shot can't be deli
       1 of 3 shots delivered, 1 waiting, 1 tape load, 2 failed copies
 
       """
-  })
-}
-
-// A file's size is the length of its name.
-fn background(name: Str) -> Text { name.pad_end(40, '_') }
-
-test "shots that share a background are restored together" with scenarios {
-  (inn, sea, sky) = (background("inn"), background("sea"), background("sky"))
-  tapes = """
-    BG: {inn} {sea} {sky};
-    A: d1_a d3_a d4_a d6_a d7_a d9_a;
-    B: d1_b d2_b d4_b d5_b d7_b d8_b;
-    C: d2_c d3_c d5_c d6_c d8_c d9_c
-    """
-  shots = """
-    c1: {inn} d1_a d1_b; c2: {inn} d2_b d2_c; c3: {inn} d3_a d3_c;
-    c4: {sea} d4_a d4_b; c5: {sea} d5_b d5_c; c6: {sea} d6_a d6_c;
-    c7: {sky} d7_a d7_b; c8: {sky} d8_b d8_c; c9: {sky} d9_a d9_c
-    """
-  with_archive(tapes, shots, () => {
-    expect report_with("--space 64")
-      .ends_with("9 of 9 shots delivered, 10 tape loads, 0 failed copies\n")
-  })
-}
-
-test "shots that alternate between two backgrounds are restored by background" with scenarios {
-  (left, right) = (background("left"), background("right"))
-  drawings = List.filled_by(8, n => "cel{n}")
-  tapes = "BG: {left} {right}; CEL: {background("title")} {drawings.join(" ")}"
-  shots = List.filled_by(8, n => "c{n}: {if n % 2 == 0 { left } else { right }} cel{n}")
-  with_archive(tapes, shots.join(";"), () => {
-    expect report_with("--space 56")
-      .ends_with("8 of 8 shots delivered, 3 tape loads, 0 failed copies\n")
   })
 }
