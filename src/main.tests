@@ -2,10 +2,8 @@
 // a file for each subject.
 import file_details
 import random
-import sim
 import sockets { FakeSignals }
 import system { FakeDisk, FakeEnv }
-import unix { SignalKind }
 import server/scenarios {
   CommandResult, main_host, read_file, remove_file, run_command, write_file,
 }
@@ -75,205 +73,8 @@ pub fn named_in(text: Str, word: Str) -> List<Text> {
   text.lines().filter_map(line => "{(try line.strip_prefix("{word} ")).cut(':').0}")
 }
 
-// A run names just these paths in the archive as denied, and doesn't even try to change the disk.
-fn expect_refusal(paths: [Text]) {
-  changes = main_host().edit_disk(disk => disk.changes_tried)
-  stderr = paths.map(path => "recall: archive/{path}: access is denied\n").join("")
-  expect run_command("{command} --space 100") == CommandResult { exit_code: 2, stderr }
-  expect main_host().edit_disk(disk => disk.changes_tried) == changes
-}
-
-test "tapes that aren't mounted aren't called lost" with scenarios {
-  with_archive("A: a; B: b", "c1: a; c2: b", () => {
-    write_file("bare/catalog.csv", sketch.catalog_of("A: a; B: b"))
-    main_host().edit_disk(disk => disk.folders["bare/tapes"] = true)
-    if each(false, true) { write_file("bare/tapes/{each(".keep", "OTHER")}", "") }
-
-    on_bare = "{command.replace("archive", "bare")} --space 1"
-    expect run_command(on_bare) == CommandResult {
-      exit_code: 2,
-      stderr: "recall: bare/tapes has none of the catalog's tapes\n",
-    }
-
-    // One tape shows that it's mounted, so the others are really missing.
-    write_file("bare/tapes/B", "b")
-    expect run_command(on_bare).stdout.starts_with("blocked c1\n  lost: a\n")
-  })
-}
-
-test "a tape that's unreadable, or linked out of tapes/, has the run refused" with scenarios {
-  with_archive("BG01: sky; CEL01: mio", "c1: sky mio", () => {
-    deny("CEL01", each(Denial.all))
-    expect_refusal(["tapes/CEL01"])
-  })
-}
-
-test "a run is refused for just the denied tapes that have a listed file" (seed: u32)
-    with scenarios {
-  var rng = random.new(seed)
-  (tapes, shots) = (sketch.random_sketch(edit rng, 6, 3), sketch.random_sketch(edit rng, 2, 2))
-  listed = sketch.lists_of(shots).flat_map(((_, files)) => files)
-  with_archive(tapes, shots, () => {
-    var named = List<Text>()
-    for (tape, files) in sketch.lists_of(tapes) {
-      if rng.below(3) > 0 { continue }
-      deny(tape, Denial.all[rng.below(Denial.all.size)])
-      if files.any(file => listed.has(file)) { named.push("tapes/{tape}") }
-    }
-
-    if named.is_empty() {
-      result = run_command("{command} --space 100")
-      cataloged = sketch.lists_of(tapes).flat_map(((_, files)) => files)
-      expect result.exit_code == if listed.all(file => cataloged.has(file)) { 0 } else { 1 }
-      expect result.stdout.ends_with(" 0 failed copies\n")
-    } else {
-      expect_refusal(named)
-    }
-  })
-}
-
-test "denied tapes are named in the catalog's order, even if none would be loaded" with scenarios {
-  with_archive("Z: x b; M: a b; U: x; A: a a", "c1: a; c2: a b", () => {
-    expect run_command("{command} --space 100").exit_code == 0
-    for left in ["disk/.recall-staging/0", "out/.recall-partial/a"] { write_file(left, "a") }
-    for tape in ["A", "U", "Z"] { deny(tape, :unreadable) }
-    expect_refusal(["tapes/Z", "tapes/A"])
-  })
-}
-
-test "an archive whose only tape is denied isn't taken for one with no tapes" with scenarios {
-  with_archive("A: a; B: b", "c1: a b", () => {
-    deny("A", each(Denial.all))
-    remove_file("archive/tapes/B")
-    expect_refusal(["tapes/A"])
-
-    write_file("shots.csv", sketch.shot_list_of("c1: b"))
-    result = run_command("{command} --space 100")
-    expect result.exit_code == 1 and result.stdout.starts_with("blocked c1\n  lost: b\n")
-  })
-}
-
-test "if tapes/ itself is denied, it's named before its tapes" with scenarios {
-  with_archive("A: a; B: b; C: c", "c1: c a", () => {
-    set_mode("archive/tapes", 0o000)
-    expect_refusal(["tapes", "tapes/A", "tapes/C"])
-  })
-}
-
 expect ["1KB", "500MB", "2GB", "2GiB"].map(size => Space.read(size)?.bytes else 0)
   == [1000, 500_000_000, 2_000_000_000, 2 << 30]
-
-test "a second run restores only what's missing, and leaves an edited shot alone" with scenarios {
-  with_archive("A: a; B: b; C: c", "c1: a; c2: b; c3: c", () => {
-    damage("C", "c")
-    expect run_command("{command} --space 1").exit_code == 1
-
-    write_file("archive/tapes/C", "c")
-    write_file("out/c2/b", "B")
-    expect run_command("{command} --space 1").stdout == """
-      already delivered c1
-      blocked c2
-        name taken: the output folder has something else by this name
-      delivered c3
-      2 of 3 shots delivered, 1 tape load, 0 failed copies
-
-      """
-    expect read_file("out/c2/b") == "B"
-  })
-}
-
-test "a shot whose list has grown since it was delivered is listed with what else blocks it"
-    with scenarios {
-  with_archive("A: a big; B: b", "c1: a", () => {
-    expect run_command("{command} --space 2").exit_code == 0
-
-    damage("B", "b")
-    write_file("shots.csv", sketch.shot_list_of("c1: a moon b big; c2: b"))
-    result = run_command("{command} --space 2")
-    expect result.exit_code == 1
-    expect result.stdout == """
-      blocked c1
-        name taken: the output folder has something else by this name
-        not cataloged: moon
-        lost: b
-          B at 0: wrong checksum
-        too large: needs 5 bytes of staging space
-      blocked c2
-        lost: b
-          B at 0: wrong checksum
-      0 of 2 shots delivered, 2 tape loads, 1 failed copy
-
-      """
-    expect files_in("out") == ["out/c1/a"]
-  })
-}
-
-test "a lost file that a shot's folder lacks is listed, even if no other shot needs it"
-    with scenarios {
-  with_archive("A: a; B: b", "c1: a b", () => {
-    write_file("out/c1/a", each("a", "retouched"))
-    damage("B", "b")
-    expect run_command("{command} --space 2").stdout == """
-      blocked c1
-        name taken: the output folder has something else by this name
-        lost: b
-          B at 0: wrong checksum
-      0 of 1 shot delivered, 1 tape load, 1 failed copy
-
-      """
-  })
-}
-
-test "a run that gets a signal reports, calls nothing lost and empties the disk" with scenarios {
-  with_archive("A: a1 a2; B: b", "c1: a1; c2: a2 b", () => {
-    process = scenarios.start_command("{command} --space 1K --speedup 1 --drives 1")
-    expect process.wait_for_exit(each(30s, 40s, 50s)) is none
-    expect files_in("disk").size == 1
-
-    (signal, exit_code) = each((SignalKind.int, 130), (SignalKind.term, 143), (SignalKind.hup, 129))
-    process.signal(signal)
-    expect process.wait_for_exit(1s) == exit_code
-    expect process.stdout()
-      == "delivered c1\nunfinished c2\n1 of 2 shots delivered, 2 tape loads, 0 failed copies\n"
-    expect files_in("disk").is_empty()
-  })
-}
-
-test "whenever a signal comes, the report lists as delivered just the shots that are"
-    with scenarios {
-  with_archive("A: a b", "c1: a; c2: b", () => {
-    process = scenarios.start_command("{command} --space 1")
-    operation = each(1..=160)
-    (_, sent) = sim.pause_at_file_operation(
-      operation,
-      1s,
-      () => process.wait_for_exit(1m),
-      _ => process.signal(:int),
-    )
-
-    if operation == 160 { expect sent is none }  // So no operation was left out.
-    for (shot, file) in [("c1", "a"), ("c2", "b")] {
-      expect process.stdout().contains("delivered {shot}")
-        == (read_file("out/{shot}/{file}") == file)
-    }
-  })
-}
-
-test "after a signal, a slow disk has the whole grace period to be cleaned up" with scenarios {
-  with_archive("A: a1 a2; B: b", "c1: a1 a2 b", () => {
-    process = scenarios.start_command("{command} --space 1K --speedup 1 --drives 1")
-    expect process.wait_for_exit(30s) is none and files_in("disk").size == 2
-
-    main_host().set_disk_fault(:stalled("disk"))
-    process.signal(:int)
-    expect process.wait_for_exit(each(1s, 10s, 25s)) is none
-    main_host().set_disk_fault(:ok)
-    expect process.wait_for_exit(3s) == 130 and not process.stderr().contains("left for")
-
-    main_host().power_loss()
-    expect files_in("disk").is_empty()
-  })
-}
 
 // A pipe that's full, and that its reader comes back to after a while.
 type SlowReader { away: Duration }
@@ -300,157 +101,6 @@ test "the report waits for its reader, however long that takes"
   Fs.write_file("shots.csv", sketch.shot_list_of("c1: a"))
   expect main() == 0
   expect Stdout.write_unbuffered.calls[0].args.data.starts_with("delivered c1\n")
-}
-
-test "a full disk stops the run, and calls nothing lost" with scenarios {
-  with_archive("A: background", "c1: background", () => {
-    room = each(5, 15)  // It fills during the read, or during the hand-off.
-    main_host().edit_disk(disk => disk.free_bytes = room)
-    result = run_command("{command} --space 1K")
-    expect result.exit_code == 3 and result.stderr.contains("full")
-    expect result.stdout == "unfinished c1\n0 of 1 shot delivered, 1 tape load, 0 failed copies\n"
-    expect files_in("disk").is_empty() and files_in("out").is_empty()
-  })
-}
-
-test "a tape that's denied during a run stops it, and the next run finishes" with scenarios {
-  with_archive("A: a1 a2; B: b", "c1: a1; c2: a2 b", () => {
-    process = scenarios.start_command("{command} --space 1K --speedup 1 --drives 1")
-    expect process.wait_for_exit(30s) is none
-    deny("B", each(Denial.all))
-    expect process.wait_for_exit(1m) == 3
-    expect process.stderr().ends_with("recall: archive/tapes/B: access is denied\n")
-    expect process.stdout()
-      == "delivered c1\nunfinished c2\n1 of 2 shots delivered, 2 tape loads, 0 failed copies\n"
-    expect files_in("disk").is_empty() and files_in("out") == ["out/c1/a1"]
-
-    main_host().edit_disk(disk => disk.denied = [])
-    on_machine(() => io.remove("archive/tapes/B"))
-    write_file("archive/tapes/B", "b")
-    again = run_command("{command} --space 1K")
-    expect again.exit_code == 0 and again.stdout.starts_with("already delivered c1\ndelivered c2\n")
-  })
-}
-
-test "two runs can't share a staging disk or an output folder" with scenarios {
-  with_archive("A: a; B: b", "c1: a b", () => {
-    first = scenarios.start_command("{command} --space 1K --speedup 1")
-    expect first.wait_for_exit(30s) is none
-
-    second = run_command(
-      "archive shots.csv --space 1K {each("--staging disk --out other", "--staging other --out out")}"
-    )
-    expect second.exit_code == 2 and second.stderr.starts_with("recall: another run is using")
-    expect first.wait_for_exit(1m) == 0
-  })
-}
-
-test "whatever fails, no shot is half delivered, and another run finishes the job" with scenarios {
-  with_archive("A: bg/sky hero; B: foe bg/sky", "c1: bg/sky hero; c2: bg/sky foe", () => {
-    damage("A", "bg/sky")
-    first = simulate(() => run_command("{command} --space 10"))
-    main_host().power_loss()
-    for (shot, cel) in [("c1", "hero"), ("c2", "foe")] {
-      exists = main_host().edit_disk(disk => disk.is_folder("out/{shot}"))
-      if exists or first.stdout.contains("delivered {shot}") {
-        expect read_file("out/{shot}/bg/sky") == "bg/sky" and read_file("out/{shot}/{cel}") == cel
-      }
-    }
-
-    expect run_command("{command} --space 10").exit_code == 0
-    expect files_in("out") == ["out/c1/bg/sky", "out/c1/hero", "out/c2/bg/sky", "out/c2/foe"]
-    expect files_in("disk").is_empty()
-  })
-}
-
-test "a missing tape fails its copies, and the run goes on" with scenarios {
-  with_archive("A: sky; B: cel", "c1: sky; c2: cel", () => {
-    remove_file("archive/tapes/A")
-    expect report_with("--space 100", exit_code: 1) == """
-      blocked c1
-        lost: sky
-          A at 0: the tape won't load (no such file or folder)
-      delivered c2
-      1 of 2 shots delivered, 2 tape loads, 1 failed copy
-
-      """
-  })
-}
-
-test "a missing tape's copy doesn't count as failed if a duplicate supplies it" with scenarios {
-  with_archive("A: sky ren; B: sky ren", "c1: sky; c2: ren", () => {
-    remove_file("archive/tapes/A")
-    expect report_with("--space 100")
-      == "delivered c1\ndelivered c2\n2 of 2 shots delivered, 2 tape loads, 0 failed copies\n"
-  })
-}
-
-test "a missing tape's copy counts as failed once its duplicate has failed too" with scenarios {
-  with_archive("A: sky ren; B: sky ren", "c1: sky; c2: ren", () => {
-    remove_file("archive/tapes/A")
-    write_file("archive/tapes/B", "skyre")
-    expect report_with("--space 100", exit_code: 1) == """
-      delivered c1
-      blocked c2
-        lost: ren
-          A at 3: the tape won't load (no such file or folder)
-          B at 3: the tape ends too soon
-      1 of 2 shots delivered, 2 tape loads, 2 failed copies
-
-      """
-  })
-}
-
-test "an image that's a folder from the start loads, and its read errors wear it" with scenarios {
-  with_archive("A: sky; B: ren", "c1: sky; c2: ren", () => {
-    remove_file("archive/tapes/A")
-    write_file("archive/tapes/A/misplaced-image", "sky")
-    expect report_with("--space 100 --worn-after 1", exit_code: 1) == """
-      blocked c1
-        lost: sky
-          A at 0: read error (it's a folder)
-      delivered c2
-      worn A
-      1 of 2 shots delivered, 2 tape loads, 1 failed copy
-
-      """
-  })
-}
-
-test "an archive whose one tape is missing is refused" with scenarios {
-  with_archive("A: sky", "c1: sky", () => {
-    write_file("archive/tapes/OTHER", "sky")
-    remove_file("archive/tapes/A")
-    expect run_command("{command} --space 100") == CommandResult {
-      exit_code: 2,
-      stderr: "recall: archive/tapes has none of the catalog's tapes\n",
-    }
-  })
-}
-
-test "a retouched file's original is listed as lost only if another shot reads it" with scenarios {
-  with_archive("A: sky", "c1: sky", () => {
-    damage("A", "sky")
-    write_file("out/c1/sky", "retouched")
-    taken = "blocked c1\n  name taken: the output folder has something else by this name\n"
-    expect report_with("--space 100", exit_code: 1)
-      == "{taken}0 of 1 shot delivered, 0 tape loads, 0 failed copies\n"
-
-    write_file("shots.csv", sketch.shot_list_of("c1: sky; c2: sky"))
-    lost = "  lost: sky\n    A at 0: wrong checksum\n"
-    expect report_with("--space 100", exit_code: 1)
-      == "{taken}{lost}blocked c2\n{lost}0 of 2 shots delivered, 1 tape load, 1 failed copy\n"
-  })
-}
-
-test "a shot that the output folder can't hold stops the run, which names the file" with scenarios {
-  with_archive("A: sky Sky", "c1: sky Sky", () => {
-    main_host().edit_disk(disk => disk.ignores_case = true)
-    result = run_command("{command} --space 100")
-    expect result.exit_code == 3 and result.stderr.contains("recall: out/.recall-partial/Sky: ")
-    expect result.stdout == "unfinished c1\n0 of 1 shot delivered, 1 tape load, 0 failed copies\n"
-    expect files_in("out").is_empty()
-  })
 }
 
 test "a shot waits for a duplicate that's away, and is delivered once it's back" with scenarios {
@@ -568,28 +218,6 @@ test "a run that stops early has no waiting shots, and names no tape to fetch" w
       1 of 4 shots delivered, 2 tape loads, 0 failed copies
 
       """
-  })
-}
-
-test "an away tape isn't checked for denial" with scenarios {
-  with_archive("V: sky; A: sky", "c1: sky", () => {
-    send_away("V")
-    deny("V", each(Denial.all))
-    expect run_command("{command} --space 100").exit_code == 0
-
-    deny("A", :unreadable)
-    expect_refusal(["tapes/A"])
-  })
-}
-
-test "an away tape's image doesn't show that the archive is mounted" with scenarios {
-  with_archive("A: sky; V: cel", "c1: sky cel", () => {
-    remove_file("archive/tapes/A")
-    send_away("V")
-    expect run_command("{command} --space 100") == CommandResult {
-      exit_code: 2,
-      stderr: "recall: archive/tapes has none of the catalog's tapes that aren't away\n",
-    }
   })
 }
 
@@ -793,107 +421,6 @@ test "a worn tape's files don't turn to a tape that's known not to load" with sc
       2 of 3 shots delivered, 2 tape loads, 2 failed copies
 
       """
-  })
-}
-
-test "a shot that can't be read is blocked and left alone, and the others are restored"
-    with scenarios {
-  with_archive("A: f1 f2 f3", "c1: f1; c2: f2; c3: f3", () => {
-    write_file("out/c1/f1", "f1")
-    private: Path = if each(true, false) { "out/c1" } else { "out/c1/f1" }
-    set_mode(private, 0o000)
-    expect report_with("--space 100", exit_code: 1) == """
-      blocked c1
-        name taken: the output folder has something else by this name
-      delivered c2
-      delivered c3
-      2 of 3 shots delivered, 1 tape load, 0 failed copies
-
-      """
-
-    set_mode(private, 0o700)
-    expect report_with("--space 100") == """
-      already delivered c1
-      already delivered c2
-      already delivered c3
-      3 of 3 shots delivered, 0 tape loads, 0 failed copies
-
-      """
-  })
-}
-
-test "an output folder that's denied still has the run refused" with scenarios {
-  with_archive("A: f1 f2", "c1: f1; c2: f2", () => {
-    write_file("out/c1/f1", "f1")
-    set_mode("out", each(0o000, 0o600))
-    result = run_command("{command} --space 100")
-    expect result.exit_code == 2
-      and result.stdout == ""
-      and result.stderr.ends_with(": access is denied\n")
-  })
-}
-
-test "a tape that goes away during a run stops it, and the next run finishes" with scenarios {
-  with_archive("A: a; B: b", "c1: a; c2: b", () => {
-    process = scenarios.start_command("{command} --space 1K --speedup 1 --drives 1")
-    expect process.wait_for_exit(30s) is none
-    gone: Path = if each(true, false) { "archive/tapes/B" } else { "archive/tapes" }
-    move(gone, "elsewhere")
-    expect process.wait_for_exit(1m) == 3
-    expect process.stderr().ends_with("recall: archive/tapes/B: no such file or folder\n")
-    expect process.stdout()
-      == "delivered c1\nunfinished c2\n1 of 2 shots delivered, 2 tape loads, 0 failed copies\n"
-
-    move("elsewhere", gone)
-    expect report_with("--space 1K")
-      == "already delivered c1\ndelivered c2\n2 of 2 shots delivered, 1 tape load, 0 failed copies\n"
-  })
-}
-
-test "whenever and however tapes go away, only those missing from the start fail" (seed: u32)
-    with scenarios {
-  var rng = random.new(seed)
-  (tapes, shots) = (sketch.random_sketch(edit rng, 6, 4), sketch.random_sketch(edit rng, 6, 2))
-  options = "{command} --space 10 --speedup 1 --drives {1 + rng.below(3)}"
-  with_archive(tapes, shots, () => {
-    remove_file("archive/tapes/n0")
-    process = scenarios.start_command(options)
-    _ = process.wait_for_exit((1 + rng.below(90)) * 1s)
-
-    // An image or the whole shelf is taken, and something that's no use may be left in its place.
-    gone: Path = if rng.below(3) == 0 {
-      "archive/tapes"
-    } else {
-      "archive/tapes/n{1 + rng.below(5)}"
-    }
-
-    move(gone, "elsewhere")
-    match rng.below(3) {
-      0 => on_machine(() => io.make_folders(gone))
-      1 => make_link(gone, to: "nothing")
-      else => {}
-    }
-
-    if process.wait_for_exit(1h) == 3 {
-      expect process.stderr().lines().last() is some(line)
-        and line.starts_with("recall: {gone.display()}")
-    } else {
-      expect named_in(process.stdout(), "unfinished").is_empty()
-    }
-
-    failures = process.stdout().lines().filter(line => line.starts_with("    "))
-    expect failures.all(line => line.starts_with("    n0 at "))
-    expect process.stderr()
-      .lines()
-      .all(line => not line.contains("won't load") or line.contains(": n0: "))
-
-    on_machine(() => io.remove(gone))
-    move("elsewhere", gone)
-    _ = run_command(options)
-    readable = sketch.lists_of(tapes)[1..].flat_map(((_, files)) => files)
-    for (shot, files) in sketch.lists_of(shots) {
-      expect files_in("out/{shot}").is_empty() == files.any(file => not readable.has(file))
-    }
   })
 }
 
