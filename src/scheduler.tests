@@ -270,8 +270,8 @@ fn Referee.check_vault_file(self, shot: ShotId, held: VaultFile) {
   }
 }
 
-// Unless the tapes wear out, what becomes of a shot depends only on the archive and the space, and
-// not on the order of events.
+// Unless a copy or a tape is frail, what becomes of a shot depends only on the archive and the
+// space, and not on the order of events.
 fn Referee.check_outcome(self, shot: ShotId) {
   files = @job.shots[shot].files.map(file => @job.catalog.files[file])
   unreadable = files.filter(file => {
@@ -313,10 +313,18 @@ fn Referee.suppliers_of(self, file: FileId) -> List<TapeId> {
     .map(at => at.tape)
 }
 
-fn played(tapes: Str, shots: Str, space: Size, drives: Size, away: Str = "") -> Referee {
-  var referee = Referee(job_of(tapes, shots, away), space, drives)
-  referee.play(_ => 0)
-  referee
+// The chances, at each copy, that it or its tape is bad, and whether some are frail as well.
+data Damage { bad_copy: F64 = 0.0, bad_tape: F64 = 0.0, is_frail: Bool = false }
+
+fn Referee.play_with_damage(edit self, edit rng: random.Rng, damage: Damage) {
+  for location in @job.catalog.files.flat_map(file => file.copies) {
+    if rng.float() < damage.bad_copy { _ = @bad_copies.add(location) }
+    if rng.float() < damage.bad_tape { _ = @bad_tapes.add(location.tape) }
+    if damage.is_frail and rng.below(2) == 0 { _ = @frail_copies.add(location) }
+    if damage.is_frail and rng.below(6) == 0 { _ = @frail_tapes.add(location.tape) }
+  }
+
+  @play_at_random(edit rng)
 }
 
 test "the rules hold for any archive, damage and order of events" (seed: u32) {
@@ -324,48 +332,27 @@ test "the rules hold for any archive, damage and order of events" (seed: u32) {
   for _ in 0..10 {
     job = job_of(random_sketch(edit rng, 6, 9), random_sketch(edit rng, rng.below(12), 4))
     var referee = Referee(job, space: rng.below(16), drives: 1 + rng.below(3))
-    for file in job.catalog.files {
-      for location in file.copies {
-        if rng.below(4) == 0 { _ = referee.bad_copies.add(location) }
-        if rng.below(40) == 0 { _ = referee.bad_tapes.add(location.tape) }
-      }
-    }
-
-    referee.play_at_random(edit rng)
+    referee.play_with_damage(edit rng, Damage { bad_copy: 1.0 / 4.0, bad_tape: 1.0 / 40.0 })
   }
 }
 
-test "they hold too if copies and tapes fail after they've worked once" (seed: u32) {
+test "they hold too if copies and tapes are frail, and fail after they've worked once" (seed: u32) {
   var rng = random.new(seed)
   for _ in 0..10 {
     job = job_of(random_sketch(edit rng, 6, 5), random_sketch(edit rng, 12, 3))
     var referee = Referee(job, space: 4 + rng.below(6), drives: 1 + rng.below(2))
-    for file in job.catalog.files {
-      for location in file.copies {
-        if rng.below(2) == 0 { _ = referee.frail_copies.add(location) }
-        if rng.below(6) == 0 { _ = referee.frail_tapes.add(location.tape) }
-      }
-    }
-
-    referee.play_at_random(edit rng)
+    referee.play_with_damage(edit rng, Damage { is_frail: true })
   }
 }
 
-test "they hold too with any tapes away, whether or not the others wear out" (seed: u32) {
+test "they hold too with any tapes away, whether or not the others are frail" (seed: u32) {
   var rng = random.new(seed)
   for round in 0..10 {
     tapes = random_sketch(edit rng, 6, 7)
     job = job_of(tapes, random_sketch(edit rng, 10, 4), random_away(edit rng, tapes))
     var referee = Referee(job, space: 3 + rng.below(10), drives: 1 + rng.below(3))
-    wears_out = round % 3 == 0
-    for location in job.catalog.files.flat_map(file => file.copies) {
-      if rng.below(4) == 0 { _ = referee.bad_copies.add(location) }
-      if rng.below(20) == 0 { _ = referee.bad_tapes.add(location.tape) }
-      if wears_out and rng.below(2) == 0 { _ = referee.frail_copies.add(location) }
-      if wears_out and rng.below(6) == 0 { _ = referee.frail_tapes.add(location.tape) }
-    }
-
-    referee.play_at_random(edit rng)
+    damage = Damage { bad_copy: 1.0 / 4.0, bad_tape: 1.0 / 20.0, is_frail: round % 3 == 0 }
+    referee.play_with_damage(edit rng, damage)
   }
 }
 
@@ -377,16 +364,15 @@ test "they hold too if tapes are worn after a few failed reads" (seed: u32) {
     job = job_of(tapes, random_sketch(edit rng, 10, 4), away)
     (space, drives) = (3 + rng.below(20), 1 + rng.below(3))
     var referee = Referee(job, space, drives, worn_after: 1 + rng.below(3))
-    is_frail = round % 3 == 0
-    for location in job.catalog.files.flat_map(file => file.copies) {
-      if rng.below(5) < 2 { _ = referee.bad_copies.add(location) }
-      if rng.below(30) == 0 { _ = referee.bad_tapes.add(location.tape) }
-      if is_frail and rng.below(2) == 0 { _ = referee.frail_copies.add(location) }
-      if is_frail and rng.below(6) == 0 { _ = referee.frail_tapes.add(location.tape) }
-    }
-
-    referee.play_at_random(edit rng)
+    damage = Damage { bad_copy: 2.0 / 5.0, bad_tape: 1.0 / 30.0, is_frail: round % 3 == 0 }
+    referee.play_with_damage(edit rng, damage)
   }
+}
+
+fn played(tapes: Str, shots: Str, space: Size, drives: Size, away: Str = "") -> Referee {
+  var referee = Referee(job_of(tapes, shots, away), space, drives)
+  referee.play(_ => 0)
+  referee
 }
 
 test "a shot with a file that's only on away tapes has its other files read" {
