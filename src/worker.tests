@@ -1,6 +1,6 @@
 import random
 import sim
-import system { FakeDisk }
+import system { FakeDisk, FsError }
 import ./catalog { FileId }
 import ./shelf { Shelf }
 import ./sketch { job_of, lists_of, random_away, random_sketch }
@@ -369,36 +369,24 @@ test "whenever tapes are denied, only damaged copies fail, and the next run fini
   }
 }
 
-test "a read that's denied stops the run, and doesn't turn to the duplicate" {
+test "a tape that's denied or busy in loading or reading stops the run, and fails no copy" {
   for label in ["A", "B"] { Fs.write_file("tapes/{label}", "sky") }
   worker = worker_for("A: sky; B: sky", "c1: sky", speedup: 1)
-  if each(true, false) {
-    Disk.size.answer_next(:failed(:denied))
-  } else {
-    Disk.read_at.answer_next(:failed(:denied))
-  }
+  (error, trouble) = each(
+    (FsError.denied, "tapes/A: access is denied"),
+    (FsError.busy, io.error("tapes/A", :busy).unquoted()),
+  )
 
-  // With too little space, the file is read only to check it.
-  (space, outcome) = each((3, Outcome.unfinished), (2, Outcome.blocked([:too_large(3)])))
-  summary = worker.run(space, 2)
-  expect summary.trouble == "tapes/A: access is denied" and summary.outcomes == [outcome]
-  expect summary.totals.tape_loads == 1 and summary.totals.failed_copies == 0
-  expect Fs.files.keys() == ["tapes/A", "tapes/B"]
-}
-
-test "a tape that's busy in loading or reading stops the run, and fails no copy" {
-  for label in ["A", "B"] { Fs.write_file("tapes/{label}", "sky") }
-  worker = worker_for("A: sky; B: sky", "c1: sky", speedup: 1)
   match each(0..3) {
-    0 => Disk.open.answer_next(:failed(:busy))
-    1 => Disk.size.answer_next(:failed(:busy))
-    else => Disk.read_at.answer_next(:failed(:busy))
+    0 => Disk.open.answer_next(:failed(error))
+    1 => Disk.size.answer_next(:failed(error))
+    else => Disk.read_at.answer_next(:failed(error))
   }
 
-  // With too little space, the file is read only to check it.
+  // With too little space, the file is read only to check it. The duplicate is never loaded.
   (space, outcome) = each((3, Outcome.unfinished), (2, Outcome.blocked([:too_large(3)])))
   summary = worker.run(space, 2)
-  expect summary.trouble == io.error("tapes/A", :busy).unquoted() and summary.outcomes == [outcome]
+  expect summary.trouble == trouble and summary.outcomes == [outcome]
   expect summary.totals.tape_loads == 1 and summary.totals.failed_copies == 0
   expect Fs.files.keys() == ["tapes/A", "tapes/B"]
 }
