@@ -5,13 +5,11 @@ Each episode has two tapes of drawings, and shares backgrounds with the others. 
 duplicate, one tape is missing, and one copy in a hundred is damaged.
 Set EPISODES=26 for a whole series.
 """
-import hashlib
 import os
 import random
-import re
-import subprocess
-import time
 from pathlib import Path
+
+from harness import Archive, recall, tape_loads, write_shots
 
 EPISODES = int(os.environ.get("EPISODES", 4))
 SHOTS_PER_EPISODE = 300
@@ -42,36 +40,24 @@ def plan_series():
 
 def write_archive(tapes):
     """Returns the files that have a good copy."""
-    Path("archive/tapes").mkdir(parents=True)
-    rows, readable = ["file,size,sha256,tape,offset"], set()
+    archive, readable = Archive(), set()
     for label, paths in tapes.items():
-        image = bytearray()
         for path in paths:
             data = contents(path)
-            rows.append(f"{path},{len(data)},{hashlib.sha256(data).hexdigest()},{label},{len(image)}")
-            image += data
+            stored = bytearray(data)
             if data and rng.random() < 0.01:
-                image[-1] ^= 1
+                stored[-1] ^= 1
             elif label != MISSING_TAPE:
                 readable.add(path)
-        if label != MISSING_TAPE:
-            Path("archive/tapes", label).write_bytes(image)
-    Path("archive/catalog.csv").write_text("\n".join(rows))
+            archive.add(label, path, data, stored)
+    archive.write(missing={MISSING_TAPE})
     return readable
 
 
 tapes, shots = plan_series()
 readable = write_archive(tapes)
-Path("shots.csv").write_text(
-    "shot,file\n" + "".join(f"{name},{path}\n" for name, paths in shots.items() for path in paths)
-)
-
-start = time.monotonic()
-arguments = f"archive shots.csv --staging disk --space {SPACE} --out out".split()
-run = subprocess.run([os.environ["PROGRAM"], *arguments], capture_output=True, text=True)
-assert run.returncode == 1, run.stderr[-1000:]
-*lines, totals = run.stdout.splitlines()
-print(f"{totals}, from {len(tapes)} tapes in {time.monotonic() - start:.1f} s")
+write_shots((name, path) for name, paths in shots.items() for path in paths)
+*lines, totals = recall(f"{len(tapes)} tapes", f"--space {SPACE}", exit_code=1)
 
 expected, delivered = [], []
 for name, paths in shots.items():
@@ -86,4 +72,4 @@ assert sorted(os.listdir("out")) == sorted(delivered)
 assert os.listdir("disk/.recall-staging") == []
 
 # Taking the shots in the list's order would need hundreds of loads.
-assert int(re.search(r"([\d,]+) tape loads", totals)[1].replace(",", "")) <= 4 * len(tapes), totals
+assert tape_loads(totals) <= 4 * len(tapes), totals

@@ -5,10 +5,9 @@ Each file is on up to three tapes. Set TAPES=50000 FILES=1000000 for the largest
 """
 import os
 import random
-import subprocess
-import time
 from collections import Counter, defaultdict
-from pathlib import Path
+
+from harness import Archive, recall, write_shots
 
 TAPES = int(os.environ.get("TAPES", 2000))
 FILES = int(os.environ.get("FILES", 50_000))
@@ -20,30 +19,21 @@ tapes_of = [[f"T{n}" for n in rng.sample(range(TAPES), 3)] for _ in range(FILES)
 for file in range(0, FILES, FILES_PER_SHOT):
     tapes_of[file] = ["ART"]
 
-rows, expected, files_on = ["file,size,sha256,tape,offset"], [], defaultdict(list)
+archive, expected, files_on = Archive(), [], defaultdict(list)
 for file, tapes in enumerate(tapes_of):
     if file % FILES_PER_SHOT == 0:
         expected.append(f"waiting c{file // FILES_PER_SHOT}")
     expected.append(f"  in the vault: f{file}")
     for tape in tapes:
-        rows.append(f"f{file},1,{'0' * 64},{tape},{len(files_on[tape])}")
-        expected.append(f"    {tape} at {len(files_on[tape])}: away")
+        offset = archive.add(tape, f"f{file}", b".")
+        expected.append(f"    {tape} at {offset}: away")
         files_on[tape].append(file)
 
-Path("archive/tapes").mkdir(parents=True)
-Path("archive/catalog.csv").write_text("\n".join(rows))
-Path("archive/vault.csv").write_text("\n".join(["tape", *files_on]))
-Path("shots.csv").write_text(
-    "shot,file\n" + "".join(f"c{file // FILES_PER_SHOT},f{file}\n" for file in range(FILES))
-)
-
-start = time.monotonic()
-arguments = "archive shots.csv --staging disk --space 100 --out out".split()
-run = subprocess.run([os.environ["PROGRAM"], *arguments], capture_output=True, text=True)
-assert run.returncode == 4, run.stderr[-1000:]
-lines = run.stdout.splitlines()
+archive.write(away=files_on.keys())
+write_shots((f"c{file // FILES_PER_SHOT}", f"f{file}") for file in range(FILES))
+lines = recall(f"{len(files_on)} tapes", "--space 100", exit_code=4)
 fetched = [line.split()[1].rstrip(":") for line in lines if line.startswith("fetch ")]
-print(f"{len(fetched)} of {len(files_on)} tapes to fetch, in {time.monotonic() - start:.1f} s")
+print(f"{len(fetched)} of {len(files_on)} tapes to fetch")
 
 # The tapes have every file, and each has one that no other does.
 holders = Counter(file for tape in fetched for file in files_on[tape])
