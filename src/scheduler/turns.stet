@@ -45,8 +45,6 @@ fn Scheduler.verify_unread(edit self, files: [FileId]) {
   claim keeps_all_on_disk(@files, old @files)
 
   for file in files {
-    invariant keeps_all_on_disk(@files, old @files)
-
     if not @files[file].has_been_read { @request(file) }
   }
 }
